@@ -10,9 +10,10 @@ pub type Register = Int where 0 <= it < register_count
 
 // Somewhere that holds a value: a register, or one of the two flags that are numbered after them.
 pub type Place = Int where 0 <= it < place_count
+pub type Flag = Int where register_count <= it < place_count
 
-pub const zero_flag: Place = 8
-pub const carry_flag: Place = 9
+pub const zero_flag: Flag = 8
+pub const carry_flag: Flag = 9
 
 // What each place holds. A flag is set if it isn't 0.
 pub type Values = [u8; place_count]
@@ -48,8 +49,8 @@ pub table Space | load_mnemonic: Str | store_mnemonic: Str | cycles: u8 {
 
 pub type Condition =
   | always
-  | if_set(Place)
-  | if_clear(Place)
+  | if_set(Flag)
+  | if_clear(Flag)
   | count_down(Register)  // Subtracts 1 from the register, and holds unless that leaves 0.
 
 pub type Instruction =
