@@ -101,6 +101,36 @@ pub fn Instruction.successor(self, at: Size, is_taken: Bool) -> Int? {
   }
 }
 
+// Returns true if what the instruction does can depend on the place.
+pub fn Instruction.reads(self, place: Place) -> Bool {
+  match self {
+    :binary(operation, register, source) => source.reads(place)
+      or (place == register and operation != :move)
+      or (place == carry_flag and operation is :add_with_carry | :subtract_with_carry)
+    :unary(_, register) | :jump(:count_down(register), _) => place == register
+    :exchange(first, second) => first != second and (place == first or place == second)
+    :load(_, _, address) => address.reads(place)
+    :store(_, address, register) => address.reads(place) or place == register
+    :jump(:if_set(flag), _) | :jump(:if_clear(flag), _) => place == flag
+    :nop | :jump(:always, _) | :ret => false
+  }
+}
+
+// Returns true if the instruction replaces what the place holds.
+pub fn Instruction.writes(self, place: Place) -> Bool {
+  match self {
+    :binary(operation, register, _) => (place == register and operation != :compare)
+      or (place == zero_flag and operation.sets_zero)
+      or (place == carry_flag and operation.sets_carry)
+    :unary(operation, register) => (place == register and operation != :test_zero)
+      or (place == zero_flag and operation.sets_zero)
+      or (place == carry_flag and operation.sets_carry)
+    :exchange(first, second) => first != second and (place == first or place == second)
+    :load(_, register, _) | :jump(:count_down(register), _) => place == register
+    :nop | :store(_, _, _) | :jump(_, _) | :ret => false
+  }
+}
+
 pub fn Instruction.is_taken(self, values: Values) -> Bool {
   :jump(condition, _) = self else return false
   match condition {
@@ -147,6 +177,30 @@ pub fn Instruction.execute(self, values: Values, answer: u8) -> Values {
 
   after
 }
+
+// `writes` leaves out nothing that an instruction changes.
+pub proof fn keeps_unwritten(instruction: Instruction, values: Values, answer: u8) {
+  claim every place in 0..place_count {
+    instruction.writes(place) or instruction.execute(values, answer)[place] == values[place]
+  }
+}
+
+// `reads` leaves out nothing that an instruction depends on.
+pub proof fn ignores_unread(instruction: Instruction, these: Values, those: Values, answer: u8) {
+  require every place in 0..place_count {
+    if instruction.reads(place) { these[place] == those[place] }
+  }
+
+  claim instruction.is_taken(these) == instruction.is_taken(those)
+  claim instruction.access(these) == instruction.access(those)
+  claim every place in 0..place_count {
+    if instruction.writes(place) {
+      instruction.execute(these, answer)[place] == instruction.execute(those, answer)[place]
+    }
+  }
+}
+
+fn Source.reads(self, place: Place) -> Bool { self is :register(register) and register == place }
 
 fn Source.value(self, values: Values) -> u8 {
   match self {
