@@ -9,6 +9,7 @@ pub table Reason    | message: Str {
   loop_entered_late | "loop of unknown length: it can be entered in the middle from here"
   counter_changed   | "loop of unknown length: this changes its counter"
   count_unknown     | "loop of unknown length: its counter doesn't start as one constant from a mov"
+  too_slow          | "a route takes more than 100,000,000,000,000 cycles"
 }
 
 // `at` is the instruction to blame.

@@ -1,0 +1,38 @@
+import ./helpers { program_of }
+
+fn spread_of(lines: Str) -> (Int, Int) {
+  program = program_of(".start | {lines} | .end | done: in r0, 0 | ret")
+  spread = measure(program, region.find(program))
+  (spread.quickest, spread.slowest)
+}
+
+test "the start instruction counts, and the end one doesn't" {
+  expect spread_of("mul r0, r1") == (9, 9)
+}
+
+test "a jump takes longer when it's taken" {
+  expect spread_of("jz done") == (2, 3)
+  expect spread_of("jz done | mul r0, r1") == (3, 11)
+}
+
+test "a route that leaves isn't timed" { expect spread_of("jz done | swap r0 | ret") == (3, 3) }
+
+test "each lap of a loop may go either way" {
+  // The mov, 10 times the body, 9 jumps back and the one that isn't taken.
+  expect spread_of("mov r1, 10 | a: jz b | swap r0 | b: djnz r1, a")
+    == (2 + 10 * 3 + 27 + 2, 2 + 10 * 5 + 27 + 2)
+}
+
+test "loops nest, and may share a head" {
+  expect spread_of("mov r1, 2 | a: mov r2, 5 | b: djnz r2, b | djnz r1, a") == (39, 39)
+  expect spread_of("mov r1, 2 | mov r2, 5 | a: djnz r2, a | djnz r1, a") == (790, 790)
+}
+
+test "a route that's too long to count is refused" {
+  var lines = "nop"
+  for counter in 0..8 {
+    lines = "mov r{counter}, 0 | l{counter}: {lines} | djnz r{counter}, l{counter}"
+  }
+
+  expect spread_of(lines) fails Refusal { reason: :too_slow, .. }
+}
