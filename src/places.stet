@@ -20,6 +20,12 @@ pub fn Places.has(self, place: Place) -> Bool { (@bits >> place) & 1 == 1 }
 
 pub fn Places.add(edit self, place: Place) { @bits |= 1 << place }
 
+pub fn Places.union(self, other: Places) -> Places { Places { bits: @bits | other.bits } }
+
+pub fn Places.without(self, other: Places) -> Places { Places { bits: @bits & ~other.bits } }
+
+pub fn Places.complement(self) -> Places { matching(place => not @has(place)) }
+
 test "a set has just what matched" (chosen: List<Place>, place: Place) {
   expect matching(each_place => chosen.has(each_place)).has(place) == chosen.has(place)
 }
