@@ -216,6 +216,24 @@ fn parse_source(word: Str) -> Source {
   fail Mistake { message: "expected r0 to r7 or a number from 0 to 255, but found '{word}'" }
 }
 
+// Returns where the label is in a line that holds a jump. It's the last word before any comment.
+fn target_span(line: Str) -> (Size, Size) {
+  statement = line.cut(';').0.trim_end()
+  gap = statement.bytes.find_last_where(byte => not name_bytes.has(byte))
+    else panic("a jump has a mnemonic before its label")
+  (gap + 1, statement.size)
+}
+
+pub fn target_of(jump_line: Str) -> Str {
+  (from, to) = target_span(jump_line)
+  jump_line[from..to]
+}
+
+pub fn with_target(jump_line: Str, label: Str) -> Text {
+  (from, to) = target_span(jump_line)
+  "{jump_line[..from]}{label}{jump_line[to..]}"
+}
+
 // Writes an instruction. If it's a jump, `label` is the name of its target.
 pub fn format(instruction: Instruction, label: Str = "") -> Text {
   match instruction {

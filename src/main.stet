@@ -2,15 +2,23 @@ import cli
 import io
 import system
 import ./assembly { Listing, SyntaxError }
+import ./balance as balancing
+import ./program { Edge }
 import ./refusal { Refusal }
-import ./region { Region }
+import ./region
 import ./timeline { Spread }
 
 // Makes every route from .start to .end take the same number of cycles, in Tick-8 assembly code.
 type Command =
+  | balance(file: cli.FileOrDash, Options)  // pad the quicker routes, and write the balanced code
   | measure(file: cli.FileOrDash)  // print how long the routes take, and exit with 1 if they differ
 
+data Options {
+  out: cli.File?,  // where to write the code, in place of standard output
+}
+
 Command is cli.Cli
+Options is cli.Cli { out as "-o --out" }
 
 table Outcome | exit_code: u8 {
   done        | 0
@@ -55,9 +63,9 @@ fn describe_spread(spread: Spread) -> Text {
   "routes take {spread.quickest.with_commas()} to {spread.slowest.with_commas()} cycles"
 }
 
-fn describe_exits(listing: Listing, found: Region) -> List<Text> {
-  found.exits.map(edge => {
-    "line {listing.line_of[edge.from] + 1}: a route leaves here and never reaches .end, so it isn't timed\n"
+fn describe_exits(listing: Listing, exits: [Edge]) -> List<Text> {
+  exits.map(edge => {
+    "line {listing.line_of[edge.from] + 1}: a route leaves here and never reaches .end, so it isn't timed"
   })
 }
 
@@ -65,13 +73,33 @@ fn measure(file: cli.FileOrDash) -> Outcome {
   listing = read_listing(file)
   found = region.find(listing.program) catch e { fail refused(file, listing, e) }
   spread = timeline.measure(listing.program, found) catch e { fail refused(file, listing, e) }
-  print("{describe_spread(spread)}\n{describe_exits(listing, found).join("")}")
+  print("{describe_spread(spread)}\n")
+  for note in describe_exits(listing, found.exits) { print("{note}\n") }
   if spread.quickest == spread.slowest { :done } else { :uneven }
+}
+
+fn balance(file: cli.FileOrDash, out: cli.File?) -> Outcome {
+  listing = read_listing(file)
+  balanced = balancing.balance(listing) catch e { fail refused(file, listing, e) }
+  io.save_or_print(out?.path(), add => add(balanced.text)) catch e {
+    fail Failure { outcome: :output_lost, message: "{e}" }
+  }
+
+  io.print_error(
+    [
+      "before: {describe_spread(balanced.before)}",
+      "after:  {describe_spread(Spread { quickest: balanced.delay, slowest: balanced.delay })}",
+      "added:  {balanced.added_bytes.with_noun("byte", "bytes")}",
+    ].join("\n")
+  )
+  for note in describe_exits(listing, balanced.exits) { io.print_error(note) }
+  :done
 }
 
 fn main() -> u8 {
   command = cli.read<Command>("evenpath") catch e { return cli.report(e) }
   outcome = match command {
+    :balance(file, options) => balance(file, options.out)
     :measure(file) => measure(file)
   } catch failure {
     return io.report(failure.outcome.exit_code, "evenpath: {system.unquoted_line(failure.message)}")

@@ -1,5 +1,5 @@
 // These tests run the real main on a simulated machine.
-import server/scenarios { CommandResult, run_command, write_file }
+import server/scenarios { CommandResult, read_file, run_command, write_file }
 import ./helpers { source }
 
 fn with_tool(scene: fn()) {
@@ -19,6 +19,40 @@ test "measure says how long the routes take" with scenarios {
     expect run_command("measure -", input: source(".start | jz a | ret | .end | a: ret")).stdout
       == "every route takes 3 cycles\n"
         + "line 2: a route leaves here and never reaches .end, so it isn't timed\n"
+  })
+}
+
+test "balance writes the code, and says what it did" with scenarios {
+  code = """
+    ; evenpath: every route from .start to .end takes 11 cycles
+    .start
+    jz pad1
+    mul r0, r1
+    .end
+    done: ret
+    pad1:
+            xchg r0, r0             ; padding
+            nop                     ; padding
+            jmp done                ; padding
+
+    """
+  summary =
+    "before: routes take 3 to 11 cycles\nafter:  every route takes 11 cycles\nadded:  6 bytes\n"
+  with_tool(() => {
+    expect run_command("balance uneven.s") == CommandResult { stdout: code, stderr: summary }
+    expect run_command("balance uneven.s -o even.s") == CommandResult { stderr: summary }
+    expect read_file("even.s") == code
+    expect run_command("measure even.s")
+      == CommandResult { stdout: "every route takes 11 cycles\n" }
+    expect run_command("balance uneven.s -o missing/even.s").exit_code == 4
+  })
+}
+
+test "nothing is written for code that's refused" with scenarios {
+  with_tool(() => {
+    expect run_command("balance polling.s -o even.s").exit_code == 3
+    expect read_file("even.s") is none
+    expect run_command("balance polling.s").stdout == ""
   })
 }
 

@@ -85,6 +85,11 @@ fn Timeline.cycles(self, program: Program, edge: Edge) -> Int {
   (@repeat_cycles.get(edge) else 0) + program.code[edge.from].cycles(edge.is_taken)
 }
 
+// Returns the cycles of padding that the edge needs.
+pub fn Timeline.wait(self, program: Program, edge: Edge) -> Int {
+  @times[edge.to] - @times[edge.from] - @cycles(program, edge)
+}
+
 // The schedule that the slowest route to each node keeps.
 pub fn slowest(nodes: [Node]) -> List<Int> {
   var times = List<Int>()

@@ -1,0 +1,54 @@
+// The whole pass, from a listing to its balanced text.
+import ./assembly { Listing }
+import ./delay { Prices }
+import ./landing { Arrival }
+import ./liveness
+import ./places { Places }
+import ./processor { code_space }
+import ./program { Edge, Program }
+import ./refusal { Refusal }
+import ./region { Region }
+import ./rewrite { Patch }
+import ./schedule
+import ./timeline { Spread, Timeline }
+
+pub data Balanced { text: Text, delay: Int, added_bytes: Int, before: Spread, exits: List<Edge> }
+
+pub fn balance(listing: Listing) -> Balanced {
+  program = listing.program
+  found = region.find(program)
+  live = liveness.find(program)
+  sites = schedule.sites_of(program, live)
+  planned = timeline.build(program, found, nodes => schedule.choose(nodes, sites))
+  patches = patches_for(program, found, planned, live)
+
+  var prices = Prices.new()
+  sizes = patches.map(patch => patch.landing.bytes(sites[patch.at].means, edit prices))
+  added_bytes = sizes.sum()
+  if program.bytes() + added_bytes > code_space {
+    largest = sizes.find_max_by(size => size) else panic("the program fitted without padding")
+    fail Refusal { reason: :no_room, at: patches[largest].at }
+  }
+
+  delay_cycles = planned.times[program.end]
+  Balanced {
+    text: rewrite.apply(listing, patches, delay_cycles),
+    delay: delay_cycles,
+    added_bytes,
+    before: timeline.measure(program, found),
+    exits: found.exits,
+  }
+}
+
+fn patches_for(program: Program, found: Region, planned: Timeline, live: [Places]) -> List<Patch> {
+  var patches = List<Patch>()
+  for at, edges in found.incoming {
+    arrivals = edges.map(edge => Arrival { edge, wait: planned.wait(program, edge) })
+    if arrivals.all(arrival => arrival.wait == 0) { continue }
+    laid_out = landing.lay_out(arrivals, landing.is_fallen_into(program, at))
+      else panic("a schedule only has waits that can be laid out")
+    patches.push(Patch { at, arrivals, landing: laid_out, spare: live[at].complement() })
+  }
+
+  patches
+}

@@ -1,0 +1,103 @@
+// Writes the padding into the user's text.
+import ./assembly { Listing }
+import ./landing { Arrival, Ladder, Landing }
+import ./places { Places }
+import ./processor { Instruction }
+import ./delay
+
+// The padding in front of the instruction at `at`.
+pub data Patch { at: Size, arrivals: List<Arrival>, landing: Landing, spare: Places }
+
+// The label of each rung that a jump leads to, by the wait that's left there.
+type RungLabels = Map<Int, Text>
+
+type Writer { listing: read Listing, text: Text = "", labels_made: Int = 0 }
+
+const heading = "; evenpath: every route from .start to .end takes "
+
+pub fn apply(listing: Listing, patches: [Patch], delay_cycles: Int) -> Text {
+  var writer = Writer { listing }
+  writer.text.add("{heading}{delay_cycles.with_noun("cycle", "cycles")}\n")
+
+  var lines = listing.lines, labels = List<RungLabels>(), patch_after = Map<Size, Size>()
+  for index, patch in patches {
+    labels.push(writer.label_rungs(patch))
+    for arrival in patch.arrivals {
+      if arrival.edge.is_taken and arrival.wait > 0 {
+        edit line = lines[listing.line_of[arrival.edge.from]]
+        line = assembly.with_target(line, label_at(labels[index], arrival.wait))
+      }
+    }
+
+    // It goes straight after the instruction before, so the labels and marks stay with their own.
+    if not patch.landing.near.rungs.is_empty() {
+      patch_after[listing.line_of[patch.at - 1]] = index
+    }
+  }
+
+  for number, line in lines {
+    is_old_heading = number == 0 and line.starts_with(heading)
+    if not is_old_heading { writer.text.add("{line}\n") }
+    if patch_after.get(number) is some(index) {
+      writer.add_ladder(patches[index], patches[index].landing.near, labels[index])
+    }
+  }
+
+  // Nothing falls into these, since a program ends with ret or jmp.
+  for index, patch in patches {
+    if patch.landing.far.rungs.is_empty() { continue }
+    writer.add_ladder(patch, patch.landing.far, labels[index])
+    writer.add_padding(:jump(:always, patch.at), label_at(labels[index], patch.landing.rejoin))
+  }
+
+  writer.text
+}
+
+fn label_at(labels: RungLabels, wait: Int) -> Str {
+  labels.get(wait) else panic("every rung that a jump leads to has a label")
+}
+
+fn Writer.label_rungs(edit self, patch: Patch) -> RungLabels {
+  var labels = RungLabels()
+  if patch.landing.rejoin > 0 { labels[patch.landing.rejoin] = @new_label() }
+  for arrival in patch.arrivals {
+    if not arrival.edge.is_taken { continue }
+    labels[0] = assembly.target_of(@listing.lines[@listing.line_of[arrival.edge.from]])
+    if not labels.has(arrival.wait) { labels[arrival.wait] = @new_label() }
+  }
+
+  labels
+}
+
+fn Writer.new_label(edit self) -> Text {
+  loop {
+    @labels_made += 1
+    label = "pad{@labels_made}"
+    if not @listing.labels.has(label) { return label }
+  }
+}
+
+fn Writer.add_ladder(edit self, patch: Patch, ladder: Ladder, labels: RungLabels) {
+  for rung, wait in ladder.rungs {
+    if labels.get(wait) is some(label) { @text.add("{label}:\n") }
+    code = delay.generate(ladder.step(rung), patch.spare)
+    heads = Set.of(code.filter_map(instruction => {
+      if instruction is :jump(_, head) { head } else { none }
+    }))
+
+    // A delay's loops come one after another, so each jump goes back to the latest head.
+    var head_label = ""
+    for position, instruction in code {
+      if heads.has(position) {
+        head_label = @new_label()
+        @text.add("{head_label}:\n")
+      }
+
+      @add_padding(instruction, head_label)
+    }
+  }
+}
+
+fn Writer.add_padding(edit self, instruction: Instruction, label: Str) {
+  @text.add("        {assembly.format(instruction, label).pad_end(23)} ; padding\n")
+}
