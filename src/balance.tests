@@ -1,4 +1,6 @@
 import ./helpers { source }
+import ./model
+import ./samples
 
 fn balanced(lines: Str) -> Balanced { balance(assembly.parse(source(lines))) }
 
@@ -34,4 +36,51 @@ test "padding that can't fit is refused" {
   expect balanced(
     ".start | jz a | mov r1, 0 | mov r2, 0 | b: djnz r1, b | djnz r2, b | .end | a: ret"
   ) fails Refusal { reason: :no_room, at: 5 }
+}
+
+type BlockSize = Int where 0 <= it <= 16
+
+test "every route takes the reported delay" (seed: u64, size: BlockSize) {
+  result = balance(assembly.parse(samples.firmware(seed, size)))
+  expect model.route_lengths(assembly.parse(result.text).program).keys() == [result.delay]
+}
+
+test "the spread before is that of the real routes" (seed: u64, size: BlockSize) {
+  listing = assembly.parse(samples.firmware(seed, size))
+  lengths = model.route_lengths(listing.program).keys()
+  before = balance(listing).before
+  expect lengths.min() == before.quickest and lengths.max() == before.slowest
+}
+
+test "balanced firmware does what it did before" (seed: u64, size: BlockSize) {
+  listing = assembly.parse(samples.firmware(seed, size))
+  result = balance(listing)
+  padded = assembly.parse(result.text).program
+  expect padded.bytes() == listing.program.bytes() + result.added_bytes
+  for inputs in u64(0)..10 {
+    (before, after) = (model.run(listing.program, inputs), model.run(padded, inputs))
+    expect after.accesses == before.accesses and after.returned == before.returned
+    expect after.delays == before.delays.map(_ => result.delay)
+  }
+}
+
+test "balancing again changes nothing" (seed: u64, size: BlockSize) {
+  once = balance(assembly.parse(samples.firmware(seed, size)))
+  twice = balance(assembly.parse(once.text))
+  expect twice.text == once.text and twice.added_bytes == 0
+}
+
+test "the user's lines are kept in order" (seed: u64, size: BlockSize) {
+  text = samples.firmware(seed, size)
+  kept = balance(assembly.parse(text)).text
+    .lines()[1..]
+    .filter(line => not line.starts_with("pad") and not line.ends_with("; padding"))
+  expect kept.size == text.lines().size
+  for index, line in text.lines() {
+    if kept[index].cut_text("pad") is (jump, some(_)) {
+      expect line.starts_with(jump) and jump.contains("j")
+    } else {
+      expect kept[index] == line
+    }
+  }
 }

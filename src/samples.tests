@@ -1,0 +1,85 @@
+// Makes random firmware that has a constant delay to be found: branches in any shape, counted
+// loops, blocks out of line, and routes that give up.
+import random { Rng }
+
+type Author { rng: Rng, lines: List<Text> = [], out_of_line: List<Text> = [], labels: Int = 0 }
+
+// The instructions compute in r0 to r4, and loops count in the rest.
+const first_counter = 5
+
+// The region's outermost block has `size` statements.
+pub fn firmware(seed: u64, size: Int) -> Text {
+  var author = Author { rng: random.new(seed) }
+  for place in ["r0", "r1", "r2", "r3", "r4", "r5", "r6", "r7", "z", "c"] {
+    if author.rng.chance(0.5) { author.lines.push(".scratch {place}") }
+  }
+
+  author.lines.extend(["wait: in r0, 0", "tst r0", "jz wait", ".start", "in r1, 1"])
+  author.add_block(size, first_counter)
+  author.lines.extend([".end", "in r2, 2"])
+  for _ in 0..author.rng.below(4) { author.add_plain() }
+  author.lines.push(if author.rng.chance(0.7) { "ret" } else { "jmp wait" })
+  (author.lines + author.out_of_line).join("\n") + "\n"
+}
+
+fn Author.pick(edit self, words: [Str]) -> Text { words[@rng.below(words.size)] }
+
+fn Author.new_label(edit self) -> Text {
+  @labels += 1
+  "l{@labels}"
+}
+
+fn Author.add_plain(edit self) {
+  register = "r{@rng.below(first_counter)}"
+  other = "r{@rng.below(first_counter)}"
+  value = if @rng.chance(0.5) { "r{@rng.below(8)}" } else { "{@rng.below(256)}" }
+  line = match @rng.below(7) {
+    0 => "mov {register}, {value}"
+    1 =>
+      "{@pick(["add", "adc", "sub", "sbc", "cmp", "and", "or", "xor", "mul"])} {register}, {value}"
+    2 | 3 => "{@pick(["inc", "dec", "shl", "shr", "tst", "swap"])} {register}"
+    4 => "{@pick(["ld", "in"])} {register}, {value}"
+    5 => "{@pick(["st", "out"])} {value}, {register}"
+    else => "xchg {register}, {other}"
+  }
+
+  @lines.push(line)
+}
+
+// Any statement may branch to any later one in the block, so the branches needn't nest.
+fn Author.add_block(edit self, size: Int, counter: Int) {
+  labels = List.filled_by(size + 1, _ => @new_label())
+  for position in 0..size {
+    @lines.push("{labels[position]}:")
+    later = labels[@rng.between(position + 1, min(position + 5, size))]
+    branch = @pick(["jz", "jnz", "jc", "jnc", "djnz r0,"])
+    match @rng.below(12) {
+      0..=2 => @lines.push("{branch} {later}")
+      3 => {
+        other_side = @new_label()
+        @lines.push("{branch} {other_side}")
+        @add_plain()
+        @lines.extend(["jmp {later}", "{other_side}:"])
+      }
+      4 => {
+        detour = @new_label()
+        @lines.push("{branch} {detour}")
+        way_back = if @rng.chance(0.8) { "jmp {later}" } else { "ret" }
+        @out_of_line.extend(["{detour}: mul r3, r4", way_back])
+      }
+      5 if counter < 8 => @add_loop(counter)
+      else => @add_plain()
+    }
+  }
+
+  @lines.push("{labels[size]}:")
+}
+
+fn Author.add_loop(edit self, counter: Int) {
+  head = @new_label()
+  @lines.push("mov r{counter}, {@rng.between(1, 5)}")
+  if @rng.chance(0.3) { @add_block(2, 8) }
+  @lines.push("{head}:")
+  @add_block(@rng.below(5), counter + 1)
+  @lines.push("djnz r{counter}, {head}")
+}
