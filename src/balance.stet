@@ -11,6 +11,7 @@ import ./region { Region }
 import ./rewrite { Patch }
 import ./schedule
 import ./timeline { Spread, Timeline }
+import ./verify
 
 pub data Balanced { text: Text, delay: Int, added_bytes: Int, before: Spread, exits: List<Edge> }
 
@@ -31,8 +32,11 @@ pub fn balance(listing: Listing) -> Balanced {
   }
 
   delay_cycles = planned.times[program.end]
+  text = rewrite.apply(listing, patches, delay_cycles)
+  if not verify.passes(text, delay_cycles) { panic("the padded code failed its check") }
+
   Balanced {
-    text: rewrite.apply(listing, patches, delay_cycles),
+    text,
     delay: delay_cycles,
     added_bytes,
     before: timeline.measure(program, found),

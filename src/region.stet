@@ -13,6 +13,7 @@ pub data Region {
   incoming: List<List<Edge>>,  // For each instruction. The jumps that close loops are left out.
   loops: List<Loop>,           // A loop comes before any that's around it.
   exits: List<Edge>,           // The edges after which the end can't be reached.
+  leads_to_end: List<Bool>,    // For each instruction, in the region or not.
 }
 
 pub data Loop {
@@ -68,7 +69,13 @@ pub fn find(program: Program) -> Region {
   var rank = List.filled(program.code.size, 0)
   for position, at in order { rank[at] = position }
   for edit found in loops { found.members.sort_by_int(at => rank[at]) }
-  Region { order, incoming: by_target(program, forward), loops: loops.reversed(), exits }
+  Region {
+    order,
+    incoming: by_target(program, forward),
+    loops: loops.reversed(),
+    exits,
+    leads_to_end,
+  }
 }
 
 fn graph_of(program: Program, edges: [Edge]) -> Graph {

@@ -1,0 +1,130 @@
+// Checks that a program has a constant delay. It trusts nothing that the rest of the pass found.
+//
+// The evidence gives a formula, for each timed instruction, for the cycles that are left until the
+// end mark. If each edge lowers that by just what it takes, then so does every route.
+part proofs/timing
+
+import ./constants { Known }
+import ./execution { State, World, run, step }
+import ./processor { Instruction, Register, Values, code_space, register_count }
+import ./program { Program }
+import ./timeline { max_cycles }
+
+pub type Cycles = Int where 0 <= it <= max_cycles
+
+// The cycles left are `base`, plus each register's `lap` for each repeat that it has yet to count.
+pub data Remaining { base: Cycles, laps: [Cycles; register_count] }
+
+pub type Stage =
+  | timed(Remaining)
+  | astray  // The end can't be reached from here.
+  | untimed
+
+pub data Evidence { known: List<Known?>, stages: List<Stage> }
+
+// If the check passes, then every run that gets from the start mark to the end mark takes `delay`
+// cycles to do so, whatever its registers began with and whatever it reads.
+pub proof fn delay_is_exact(
+  program: Program,
+  evidence: Evidence,
+  delay: Cycles,
+  world: World,
+  started: Size,
+  ended: Size,
+) {
+  require has_delay(program, evidence, delay), started <= ended
+  require run(program.code, world, started).at == program.start
+  require run(program.code, world, ended).at == program.end
+  require every steps in started..ended { run(program.code, world, steps).at != program.end }
+
+  claim run(program.code, world, ended).cycles - run(program.code, world, started).cycles == delay
+
+  keeps_time(program, evidence, delay, world, started, ended)
+}
+
+pub fn has_delay(program: Program, evidence: Evidence, delay: Cycles) -> Bool {
+  size = program.code.size
+  if evidence.known.size != size or evidence.stages.size != size { return false }
+  if size > code_space or program.start >= size or program.end >= size { return false }
+
+  evidence.known[0] is some(known)
+    and known.all(value => value is none)
+    and is_fixed(evidence.stages[program.start], delay)
+    and is_fixed(evidence.stages[program.end], 0)
+    and every at in 0..size {
+      is_sound_edge(program, evidence, at, false) and is_sound_edge(program, evidence, at, true)
+    }
+}
+
+fn is_fixed(stage: Stage, cycles: Cycles) -> Bool {
+  stage is :timed(left) and left.base == cycles and left.laps.all(lap => lap == 0)
+}
+
+fn is_sound_edge(program: Program, evidence: Evidence, from: Size, is_taken: Bool) -> Bool {
+  require from < program.code.size
+  require evidence.known.size == program.code.size, evidence.stages.size == program.code.size
+
+  instruction = program.code[from]
+  to = instruction.successor(from, is_taken)
+    else return instruction != :ret or from == program.end or evidence.stages[from] is not :timed(_)
+  if to >= program.code.size { return false }
+
+  before = evidence.known[from] else return true
+  after = evidence.known[to] else return false
+  keeps_constants = every register in 0..register_count {
+    after[register] is none
+      or after[register] == constants.value_after(instruction, is_taken, before, register)
+  }
+
+  if not keeps_constants { return false }
+
+  match (evidence.stages[from], evidence.stages[to]) {
+    (:untimed, _) | (_, :astray) => true
+    (:timed(_), _) if from == program.end => true
+    (:timed(left), :timed(next)) => counts_down(instruction, is_taken, before, left, next)
+    else => false
+  }
+}
+
+// Returns true if the cycles left fall by just what the instruction takes.
+fn counts_down(
+  instruction: Instruction,
+  is_taken: Bool,
+  known: Known,
+  left: Remaining,
+  next: Remaining,
+) -> Bool {
+  var change = next.base - left.base
+  for register in 0..register_count {
+    change += lap_change(
+      instruction,
+      is_taken,
+      known,
+      register,
+      left.laps[register],
+      next.laps[register],
+    ) else return false
+  }
+
+  change + instruction.cycles(is_taken) == 0
+}
+
+// Returns how one register's share of the cycles left changes, if that's the same in every run.
+fn lap_change(
+  instruction: Instruction,
+  is_taken: Bool,
+  known: Known,
+  register: Register,
+  lap: Cycles,
+  next_lap: Cycles,
+) -> Int? {
+  is_counted = instruction is :jump(:count_down(counter), _) and counter == register
+  if lap == next_lap and not instruction.writes(register) { return 0 }
+  if lap == next_lap and is_counted and is_taken { return -lap }
+
+  // Otherwise its share has to be 0 now, and a constant afterward.
+  if lap != 0 and (is_taken or not is_counted) { return none }
+  if next_lap == 0 { return 0 }
+  count = try constants.value_after(instruction, is_taken, known, register)
+  next_lap * Int(count -% 1)
+}

@@ -1,0 +1,41 @@
+import ./helpers { program_of }
+import ./verify
+
+// Returns the delays that the check accepts, of those below 1,000.
+fn accepted(lines: Str) -> List<Int> {
+  program = program_of(".start | {lines} | .end | done: ret")
+  evidence = verify.timing_evidence(program)
+  List.filled_by(1000, delay => delay).filter(delay => has_delay(program, evidence, delay))
+}
+
+test "only the true delay is accepted" {
+  expect accepted("jz done | nop") == [3]
+  expect accepted("jz done | ret") == [3]
+  expect accepted("mov r1, 2 | mov r2, 5 | a: djnz r2, a | djnz r1, a") == [790]
+}
+
+test "no delay is accepted for uneven routes" {
+  expect accepted("jz done") == []
+  expect accepted("mov r1, 9 | a: jz b | b: djnz r1, a") == []
+}
+
+test "evidence about other code is rejected" {
+  evidence =
+    verify.timing_evidence(program_of(".start | mov r1, 9 | a: nop | djnz r1, a | .end | ret"))
+  (first, body, is_right) = each(
+    ("mov r1, 9", "nop", true),
+    ("mov r1, 8", "nop", false),
+    ("mov r1, r2", "nop", false),
+    ("mov r1, 9", "inc r1", false),
+    ("mov r1, 9", "ret", false),
+  )
+  program = program_of(".start | {first} | a: {body} | djnz r1, a | .end | ret")
+  expect has_delay(program, evidence, 37) == is_right
+}
+
+test "a route can't be excused by calling it astray" {
+  program = program_of(".start | jz a | mul r0, r0 | .end | a: ret")
+  var evidence = verify.timing_evidence(program_of(".start | jz a | nop | .end | a: ret"))
+  evidence.stages[1] = each(:astray, :untimed)
+  expect not has_delay(program, evidence, 3)
+}
