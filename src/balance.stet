@@ -8,14 +8,23 @@ import ./processor { code_space }
 import ./program { Edge, Program }
 import ./refusal { Refusal }
 import ./region { Region }
-import ./rewrite { Patch }
+import ./rewrite { Patch, Rewritten }
 import ./schedule
 import ./timeline { Spread, Timeline }
+import ./timing_check { Cycles }
 import ./verify
 
-pub data Balanced { text: Text, delay: Int, added_bytes: Int, before: Spread, exits: List<Edge> }
+pub data Balanced {
+  code: Rewritten,
+  delay: Cycles,
+  added_bytes: Int,
+  before: Spread,
+  exits: List<Edge>,
+}
 
 pub fn balance(listing: Listing) -> Balanced {
+  claim if succeeds { verify.passes(listing.program, result.code, result.delay) }
+
   program = listing.program
   found = region.find(program)
   live = liveness.find(program)
@@ -32,11 +41,11 @@ pub fn balance(listing: Listing) -> Balanced {
   }
 
   delay_cycles = planned.times[program.end]
-  text = rewrite.apply(listing, patches, delay_cycles)
-  if not verify.passes(text, delay_cycles) { panic("the padded code failed its check") }
+  code = rewrite.apply(listing, patches, delay_cycles)
+  if not verify.passes(program, code, delay_cycles) { panic("the padded code failed its check") }
 
   Balanced {
-    text,
+    code,
     delay: delay_cycles,
     added_bytes,
     before: timeline.measure(program, found),

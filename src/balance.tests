@@ -6,7 +6,10 @@ fn balanced(lines: Str) -> Balanced { balance(assembly.parse(source(lines))) }
 
 // Returns the balanced code in the form that the tests write it.
 fn code_of(lines: Str) -> Text {
-  balanced(lines).text.lines()[1..].map(line => line.trim_suffix("; padding").trim()).join(" | ")
+  balanced(lines).code.text
+    .lines()[1..]
+    .map(line => line.trim_suffix("; padding").trim())
+    .join(" | ")
 }
 
 test "a quick route that falls in is padded where it is" {
@@ -42,7 +45,7 @@ type BlockSize = Int where 0 <= it <= 16
 
 test "every route takes the reported delay" (seed: u64, size: BlockSize) {
   result = balance(assembly.parse(samples.firmware(seed, size)))
-  expect model.route_lengths(assembly.parse(result.text).program).keys() == [result.delay]
+  expect model.route_lengths(assembly.parse(result.code.text).program).keys() == [result.delay]
 }
 
 test "the spread before is that of the real routes" (seed: u64, size: BlockSize) {
@@ -55,7 +58,7 @@ test "the spread before is that of the real routes" (seed: u64, size: BlockSize)
 test "balanced firmware does what it did before" (seed: u64, size: BlockSize) {
   listing = assembly.parse(samples.firmware(seed, size))
   result = balance(listing)
-  padded = assembly.parse(result.text).program
+  padded = assembly.parse(result.code.text).program
   expect padded.bytes() == listing.program.bytes() + result.added_bytes
   for inputs in u64(0)..10 {
     (before, after) = (model.run(listing.program, inputs), model.run(padded, inputs))
@@ -66,13 +69,13 @@ test "balanced firmware does what it did before" (seed: u64, size: BlockSize) {
 
 test "balancing again changes nothing" (seed: u64, size: BlockSize) {
   once = balance(assembly.parse(samples.firmware(seed, size)))
-  twice = balance(assembly.parse(once.text))
-  expect twice.text == once.text and twice.added_bytes == 0
+  twice = balance(assembly.parse(once.code.text))
+  expect twice.code.text == once.code.text and twice.added_bytes == 0
 }
 
 test "the user's lines are kept in order" (seed: u64, size: BlockSize) {
   text = samples.firmware(seed, size)
-  kept = balance(assembly.parse(text)).text
+  kept = balance(assembly.parse(text)).code.text
     .lines()[1..]
     .filter(line => not line.starts_with("pad") and not line.ends_with("; padding"))
   expect kept.size == text.lines().size

@@ -81,7 +81,7 @@ fn measure(file: cli.FileOrDash) -> Outcome {
 fn balance(file: cli.FileOrDash, out: cli.File?) -> Outcome {
   listing = read_listing(file)
   balanced = balancing.balance(listing) catch e { fail refused(file, listing, e) }
-  io.save_or_print(out?.path(), add => add(balanced.text)) catch e {
+  io.save_or_print(out?.path(), add => add(balanced.code.text)) catch e {
     fail Failure { outcome: :output_lost, message: "{e}" }
   }
 

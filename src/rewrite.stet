@@ -3,6 +3,7 @@ import ./assembly { Listing }
 import ./landing { Arrival, Ladder, Landing }
 import ./places { Places }
 import ./processor { Instruction }
+import ./value_check { Origin }
 import ./delay
 
 // The padding in front of the instruction at `at`.
@@ -11,11 +12,18 @@ pub data Patch { at: Size, arrivals: List<Arrival>, landing: Landing, spare: Pla
 // The label of each rung that a jump leads to, by the wait that's left there.
 type RungLabels = Map<Int, Text>
 
-type Writer { listing: read Listing, text: Text = "", labels_made: Int = 0 }
+pub data Rewritten { text: Text, origins: List<Origin> }
+
+type Writer {
+  listing: read Listing,
+  text: Text = "",
+  origins: List<Origin> = [],
+  labels_made: Int = 0,
+}
 
 const heading = "; evenpath: every route from .start to .end takes "
 
-pub fn apply(listing: Listing, patches: [Patch], delay_cycles: Int) -> Text {
+pub fn apply(listing: Listing, patches: [Patch], delay_cycles: Int) -> Rewritten {
   var writer = Writer { listing }
   writer.text.add("{heading}{delay_cycles.with_noun("cycle", "cycles")}\n")
 
@@ -30,27 +38,35 @@ pub fn apply(listing: Listing, patches: [Patch], delay_cycles: Int) -> Text {
     }
 
     // It goes straight after the instruction before, so the labels and marks stay with their own.
-    if not patch.landing.near.rungs.is_empty() {
-      patch_after[listing.line_of[patch.at - 1]] = index
-    }
+    if not patch.landing.near.rungs.is_empty() { patch_after[patch.at - 1] = index }
   }
 
+  var at = 0
   for number, line in lines {
     is_old_heading = number == 0 and line.starts_with(heading)
     if not is_old_heading { writer.text.add("{line}\n") }
-    if patch_after.get(number) is some(index) {
+    if listing.line_of.get(at) != number { continue }
+
+    writer.origins.push(Origin { at, is_padding: false })
+    if patch_after.get(at) is some(index) {
       writer.add_ladder(patches[index], patches[index].landing.near, labels[index])
     }
+
+    at += 1
   }
 
   // Nothing falls into these, since a program ends with ret or jmp.
   for index, patch in patches {
     if patch.landing.far.rungs.is_empty() { continue }
     writer.add_ladder(patch, patch.landing.far, labels[index])
-    writer.add_padding(:jump(:always, patch.at), label_at(labels[index], patch.landing.rejoin))
+    writer.add_padding(
+      patch,
+      :jump(:always, patch.at),
+      label_at(labels[index], patch.landing.rejoin),
+    )
   }
 
-  writer.text
+  Rewritten { text: writer.text, origins: writer.origins }
 }
 
 fn label_at(labels: RungLabels, wait: Int) -> Str {
@@ -93,11 +109,12 @@ fn Writer.add_ladder(edit self, patch: Patch, ladder: Ladder, labels: RungLabels
         @text.add("{head_label}:\n")
       }
 
-      @add_padding(instruction, head_label)
+      @add_padding(patch, instruction, head_label)
     }
   }
 }
 
-fn Writer.add_padding(edit self, instruction: Instruction, label: Str) {
+fn Writer.add_padding(edit self, patch: Patch, instruction: Instruction, label: Str) {
+  @origins.push(Origin { at: patch.at, is_padding: true })
   @text.add("        {assembly.format(instruction, label).pad_end(23)} ; padding\n")
 }

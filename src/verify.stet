@@ -1,16 +1,21 @@
-// Reads back the text that's about to be written, and puts it through the proved check.
+// Reads back the text that's about to be written, and puts it through the proved checks.
 import ./assembly
 import ./constants
+import ./liveness
 import ./processor { register_count }
 import ./program { Program }
 import ./region
+import ./rewrite { Rewritten }
 import ./timeline
 import ./timing_check { Cycles, Evidence, Remaining, Stage }
+import ./value_check
 
-pub fn passes(text: Str, delay: Cycles) -> Bool {
-  padded = (assembly.parse(text) catch _ { return false }).program
-  evidence = timing_evidence(padded) catch _ { return false }
-  timing_check.has_delay(padded, evidence, delay)
+pub fn passes(original: Program, code: Rewritten, delay: Cycles) -> Bool {
+  padded = (assembly.parse(code.text) catch _ { return false }).program
+  timing = timing_evidence(padded) catch _ { return false }
+  values = value_check.Evidence { origins: code.origins, live: liveness.find(original) }
+  timing_check.has_delay(padded, timing, delay)
+    and value_check.behaves_alike(original, padded, values)
 }
 
 // The check only accepts this if every route is as long as the slowest.
