@@ -42,6 +42,31 @@ pub proof fn delay_is_exact(
   keeps_time(program, evidence, delay, world, started, ended)
 }
 
+pub spec fn is_on_the_clock(program: Program, evidence: Evidence, at: Int) -> Bool {
+  at != program.end and evidence.stages.get(at) is some(:timed(_))
+}
+
+// This is more than any `Remaining` can come to.
+const step_limit = max_cycles * 256 * register_count
+
+// No run stays in the timed code forever.
+pub proof fn never_stalls(
+  program: Program,
+  evidence: Evidence,
+  delay: Cycles,
+  world: World,
+  now: Size,
+) {
+  require has_delay(program, evidence, delay)
+
+  claim any later in now..=now + step_limit {
+    not is_on_the_clock(program, evidence, run(program.code, world, later).at)
+  }
+
+  run_is_described(program, evidence, delay, world, now)
+  leaves_within(program, evidence, delay, world, now, step_limit)
+}
+
 pub fn has_delay(program: Program, evidence: Evidence, delay: Cycles) -> Bool {
   size = program.code.size
   if evidence.known.size != size or evidence.stages.size != size { return false }

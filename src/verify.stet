@@ -16,6 +16,15 @@ pub fn passes(original: Program, code: Rewritten, delay: Cycles) -> Bool {
   values = value_check.Evidence { origins: code.origins, live: liveness.find(original) }
   timing_check.has_delay(padded, timing, delay)
     and value_check.behaves_alike(original, padded, values)
+    and is_all_timed(padded, timing, code)
+}
+
+// Padding that never finished would pass both checks, as a route that doesn't reach the end. This
+// rules that out, by `timing_check.never_stalls`.
+fn is_all_timed(padded: Program, timing: Evidence, code: Rewritten) -> Bool {
+  every at, origin in code.origins {
+    not origin.is_padding or (at != padded.end and timing.stages[at] is :timed(_))
+  }
 }
 
 // The check only accepts this if every route is as long as the slowest.

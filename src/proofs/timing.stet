@@ -12,7 +12,11 @@ spec fn is_described(evidence: Evidence, state: State) -> Bool {
     and holds(known, state.values)
 }
 
-spec fn share(lap: Int, count: u8) -> Int { lap * Int(count -% 1) }
+spec fn share(lap: Int, count: u8) -> Int {
+  claim if 0 <= lap <= max_cycles { 0 <= result <= 255 * max_cycles }
+
+  lap * Int(count -% 1)
+}
 
 spec fn cycles_left(left: Remaining, values: Values) -> Int {
   left.base
@@ -185,5 +189,32 @@ proof fn keeps_time(
   if now > started {
     keeps_time(program, evidence, delay, world, started, now - 1)
     step_is_sound(program, evidence, delay, world, run(program.code, world, now - 1))
+  }
+}
+
+proof fn leaves_within(
+  program: Program,
+  evidence: Evidence,
+  delay: Cycles,
+  world: World,
+  now: Int,
+  limit: Int,
+) {
+  spec state = run(program.code, world, now)
+
+  require has_delay(program, evidence, delay), now >= 0, limit >= 0, is_described(evidence, state)
+  require if evidence.stages[state.at] is :timed(left) { cycles_left(left, state.values) < limit }
+  decreases limit
+
+  claim any later in now..=now + limit {
+    not is_on_the_clock(program, evidence, run(program.code, world, later).at)
+  }
+
+  if is_on_the_clock(program, evidence, state.at) {
+    step_is_sound(program, evidence, delay, world, state)
+    prove run(program.code, world, now + 1) == step(program.code, world, state)
+    if limit > 0 {
+      leaves_within(program, evidence, delay, world, now + 1, limit - 1)
+    }
   }
 }

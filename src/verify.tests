@@ -1,0 +1,18 @@
+import ./helpers { program_of, source }
+import ./value_check { Origin }
+
+// Checks a version of a small program that has one instruction of padding.
+fn passes_with(padding: Str, delay: Cycles) -> Bool {
+  origins = [(0, false), (1, true), (1, false)].map(((at, is_padding)) => Origin { at, is_padding })
+  text = source(".start | jz a | {padding} | .end | a: ret")
+  passes(program_of(".start | jz a | .end | a: ret"), Rewritten { text, origins }, delay)
+}
+
+test "the text has to pass every check" {
+  expect passes_with("nop", 3)
+  expect not passes_with("nop", 4)
+  expect not passes_with("inc r0", 3)
+  expect not passes_with("nonsense", 3)
+}
+
+test "padding that never finishes is rejected" { expect not passes_with("b: jmp b", 3) }
