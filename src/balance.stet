@@ -29,10 +29,10 @@ pub fn balance(listing: Listing) -> Balanced {
   found = region.find(program)
   live = liveness.find(program)
   sites = schedule.sites_of(program, live)
-  planned = timeline.build(program, found, nodes => schedule.choose(nodes, sites))
+  var prices = Prices.new()
+  planned = timeline.build(program, found, nodes => schedule.choose(nodes, sites, edit prices))
   patches = patches_for(program, found, planned, live)
 
-  var prices = Prices.new()
   sizes = patches.map(patch => patch.landing.bytes(sites[patch.at].means, edit prices))
   added_bytes = sizes.sum()
   if program.bytes() + added_bytes > code_space {

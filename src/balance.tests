@@ -35,6 +35,13 @@ test "a long wait becomes a loop if a register is spare" {
   expect balanced(slow).added_bytes == 152
 }
 
+test "a wait moves to where a register is spare" {
+  slow = "a: mov r1, 100 | b: djnz r1, b"
+  padding = "mov r1, 74 | pad1: | nop | djnz r1, pad1"  // The routes take 7 and 304 cycles.
+  expect code_of(".start | jz a | mov r1, 7 | jmp c | {slow} | .end | c: ret")
+    == ".start | jz a | {padding} | mov r1, 7 | jmp c | {slow} | .end | c: ret"
+}
+
 test "padding that can't fit is refused" {
   expect balanced(
     ".start | jz a | mov r1, 0 | mov r2, 0 | b: djnz r1, b | djnz r2, b | .end | a: ret"

@@ -1,0 +1,173 @@
+// Looks for the times that need the fewest bytes of padding.
+//
+// A long wait costs little more than a short one, and routes can share one, so it pays to gather
+// waits together where registers are spare. Costs like that rule out the usual exact methods. This
+// starts with every node as early as it can be, and shifts nodes for as long as that helps.
+import ./delay { Means, Prices }
+import ./landing { Arrival, Landing }
+import ./timeline { Node }
+
+// What padding in front of an instruction has to work with.
+pub data Site { means: Means, is_fallen_into: Bool }
+
+// These keep the work in proportion to the program's size. They can cost bytes, but nothing else.
+const links_per_shift = 200
+const max_rounds = 8
+const waits_per_node = 3
+
+type Search {
+  nodes: [Node],
+  sites: [Site],
+  outgoing: List<List<Outlet>>,
+  times: List<Int>,
+  bytes: List<Int>,  // For the padding in front of each node.
+}
+
+type Outlet { to: Size, cycles: Int }
+
+// The nodes that a shift has moved, and the times that they had.
+type Moved = Map<Size, Int>
+
+// Returns each node's time, beginning with 0.
+pub fn cheapest_times(nodes: [Node], sites: [Site], edit prices: Prices) -> List<Int> {
+  var search = Search.new(nodes, sites, edit prices)
+  for _ in 0..max_rounds {
+    if search.bytes.sum() == 0 { break }
+    var has_improved = false
+    for position in 0..nodes.size {
+      for direction in [1, -1] {
+        if search.improve(position, direction, edit prices) { has_improved = true }
+      }
+    }
+
+    if not has_improved { break }
+  }
+
+  search.times.map(time => time - search.times[0])
+}
+
+fn Search.new(nodes: [Node], sites: [Site], edit prices: Prices) -> Search {
+  var outgoing = List.filled(nodes.size, List<Outlet>())
+  for to, node in nodes {
+    for link in node.links { outgoing[link.from].push(Outlet { to, cycles: link.cycles }) }
+  }
+
+  var search = Search { nodes, sites, outgoing, times: [], bytes: [] }
+  for position, node in nodes {
+    search.times.push(node.links.map(link => search.times[link.from] + link.cycles).max() else 0)
+
+    // Every wait is long enough for a jump after three of these.
+    while search.price(position, edit prices) is none { search.times[position] += 1 }
+    search.bytes.push(search.price(position, edit prices) else panic("the loop has just ended"))
+  }
+
+  search
+}
+
+// Returns the bytes of padding in front of a node, or none if its waits can't be laid out.
+fn Search.price(self, position: Size, edit prices: Prices) -> Int? {
+  node = @nodes[position]
+  arrivals = node.links.map(link => {
+    Arrival { edge: link.edge, wait: @times[position] - @times[link.from] - link.cycles }
+  })
+
+  site = @sites[node.at]
+  (try landing.lay_out(arrivals, site.is_fallen_into)).bytes(site.means, edit prices)
+}
+
+// Tries to shift a node later (1) or earlier (-1), by a little or by enough to use up a wait.
+fn Search.improve(edit self, position: Size, direction: Int, edit prices: Prices) -> Bool {
+  var moved = Moved()
+  is_small = @shift(position, direction, edit moved)
+  @undo(moved)
+  if not is_small { return false }
+
+  var amounts = @waits_beside(moved, direction).sorted()
+  amounts.dedup()
+  amounts.truncate(waits_per_node)
+  for small in 1..=3 { amounts.push_unique(small) }
+  for amount in amounts {
+    if @try_shift(position, direction * amount, edit prices) { return true }
+  }
+
+  false
+}
+
+// Returns the waits that would shrink if these nodes moved.
+fn Search.waits_beside(self, moved: Moved, direction: Int) -> List<Int> {
+  var waits = List<Int>()
+  for position, _ in moved {
+    @each_neighbor(position, direction, (other, wait) => {
+      if not moved.has(other) { waits.push(wait) }
+    })
+  }
+
+  waits
+}
+
+// Visits the nodes that are linked after this one (1) or before it (-1), with the wait between.
+fn Search.each_neighbor(self, position: Size, direction: Int, visit: fn(Size, Int)) {
+  if direction > 0 {
+    for outlet in @outgoing[position] {
+      visit(outlet.to, @times[outlet.to] - @times[position] - outlet.cycles)
+    }
+  } else {
+    for link in @nodes[position].links {
+      visit(link.from, @times[position] - @times[link.from] - link.cycles)
+    }
+  }
+}
+
+// Moves a node, and pushes along any that it runs into. Returns false if it gave up part way.
+fn Search.shift(edit self, position: Size, cycles: Int, edit moved: Moved) -> Bool {
+  direction = cycles.sign()
+  var pending: List<(Size, Int)> = [(position, @times[position] + cycles)], work = 0
+  while pending.pop() is some((next, time)) {
+    if (time - @times[next]).sign() != direction { continue }
+    work += @nodes[next].links.size + @outgoing[next].sum(outlet => @nodes[outlet.to].links.size)
+    if work > links_per_shift { return false }
+
+    _ = moved.get_or_insert(next, @times[next])
+    @times[next] = time
+    @each_neighbor(next, direction, (other, wait) => {
+      if wait < 0 { pending.push((other, @times[other] - direction * wait)) }
+    })
+  }
+
+  true
+}
+
+fn Search.undo(edit self, moved: Moved) {
+  for position, time in moved { @times[position] = time }
+}
+
+// Keeps the shift if it saves bytes, or shortens the delay for the same bytes.
+fn Search.try_shift(edit self, position: Size, cycles: Int, edit prices: Prices) -> Bool {
+  delay_before = @delay()
+  var moved = Moved()
+  if @shift(position, cycles, edit moved) and @new_prices(moved, edit prices) is some(priced) {
+    var saved = 0
+    for changed, bytes in priced { saved += @bytes[changed] - bytes }
+    if saved > 0 or (saved == 0 and @delay() < delay_before) {
+      for changed, bytes in priced { @bytes[changed] = bytes }
+      return true
+    }
+  }
+
+  @undo(moved)
+  false
+}
+
+fn Search.delay(self) -> Int { @times[@times.size - 1] - @times[0] }
+
+// Prices each node whose waits may have changed.
+fn Search.new_prices(self, moved: Moved, edit prices: Prices) -> Map<Size, Int>? {
+  var changed = Set.of(moved.keys())
+  for position, _ in moved {
+    for outlet in @outgoing[position] { changed.add(outlet.to) }
+  }
+
+  var priced = Map<Size, Int>()
+  for position in changed { priced[position] = try @price(position, edit prices) }
+  priced
+}
