@@ -42,6 +42,19 @@ test "a wait moves to where a register is spare" {
     == ".start | jz a | {padding} | mov r1, 7 | jmp c | {slow} | .end | c: ret"
 }
 
+test "a spare register is found at the far end of a long run" {
+  quick = "mov r1, 7 | {"nop | ".repeat(500)}jmp c"
+  slow = "mov r1, 200 | b: nop | nop | djnz r1, b"
+  expect balanced(".start | jz a | {quick} | a: {slow} | .end | c: ret").added_bytes <= 7
+}
+
+test "a choice costs the same however many others follow it" {
+  choice = ".scratch r1 | jz a | mul r0, r0 | inc r0 | jmp b | a: nop | b:"
+  many = List.filled_by(200, n => choice.replace(" a", " a{n}").replace(" b", " b{n}")).join(" | ")
+  expect balanced(".start | {many} | .end | ret").added_bytes
+    == 200 * balanced(".start | {choice} | .end | ret").added_bytes
+}
+
 test "padding that can't fit is refused" {
   expect balanced(
     ".start | jz a | mov r1, 0 | mov r2, 0 | b: djnz r1, b | djnz r2, b | .end | a: ret"

@@ -23,6 +23,11 @@ pub fn means_of(spare: Places) -> Means {
   }
 }
 
+// Returns true if these means allow every delay that the others do.
+pub fn Means.covers(self, other: Means) -> Bool {
+  @registers >= other.registers and @has_zero >= other.has_zero and @has_carry >= other.has_carry
+}
+
 fn spare_registers(spare: Places) -> List<Register> {
   var registers = List<Register>()
   for register in reverse 0..register_count {

@@ -1,10 +1,10 @@
 // Chooses when each node of a section begins, which decides how long each route waits for it.
-import ./delay { Prices }
+import ./delay { Means, Prices }
 import ./landing
 import ./places { Places }
 import ./program { Program }
 import ./search { Site }
-import ./timeline { Node }
+import ./timeline { Link, Node }
 
 pub fn sites_of(program: Program, live: [Places]) -> List<Site> {
   List.filled_by(program.code.size, at => Site {
@@ -13,6 +13,81 @@ pub fn sites_of(program: Program, live: [Places]) -> List<Site> {
   })
 }
 
+// The search only looks so far from each node, so it's given as few nodes as will do.
 pub fn choose(nodes: [Node], sites: [Site], edit prices: Prices) -> List<Int> {
-  search.cheapest_times(nodes, sites, edit prices)
+  (kept, anchors) = thin(nodes, sites)
+  var times: List<Int> = [0]
+  for last in bottlenecks(kept) {
+    first = times.size - 1
+    began = times[first]
+    for time in search.cheapest_times(piece(kept, first, last), sites, edit prices)[1..] {
+      times.push(began + time)
+    }
+  }
+
+  anchors.map(anchor => times[anchor.position] + anchor.cycles)
+}
+
+// A node begins `cycles` after the kept node at `position`.
+type Anchor { position: Size, cycles: Int }
+
+// Drops each node of a straight run in which padding could as well go further up.
+fn thin(nodes: [Node], sites: [Site]) -> (List<Node>, List<Anchor>) {
+  var fan_out = List.filled(nodes.size, 0)
+  for node in nodes {
+    for link in node.links { fan_out[link.from] += 1 }
+  }
+
+  // `offered` has the means at the nodes that were kept in each node's run, as far as that node.
+  var kept = List<Node>(), anchors = List<Anchor>(), offered = List<List<Means>>()
+  for node in nodes {
+    site = sites[node.at]
+    links = node.links.map(link => {
+      from = anchors[link.from]
+      Link { ..link, from: from.position, cycles: from.cycles + link.cycles }
+    })
+
+    var run: List<Means> = if node.links is [only] and fan_out[only.from] == 1 {
+      offered[only.from]
+    } else {
+      []
+    }
+
+    if run.any(means => means.covers(site.means)) {
+      anchors.push(Anchor { position: links[0].from, cycles: links[0].cycles })
+    } else {
+      needs_no_jump = links is [only] and not (only.edge.is_taken and site.is_fallen_into)
+      if needs_no_jump { run.push(site.means) }
+      anchors.push(Anchor { position: kept.size, cycles: 0 })
+      kept.push(Node { at: node.at, links })
+    }
+
+    offered.push(run)
+  }
+
+  (kept, anchors)
+}
+
+// Returns the nodes after the first that every route goes through. What lies between two of them
+// can be scheduled by itself.
+fn bottlenecks(nodes: [Node]) -> List<Size> {
+  var found = List<Size>(), earliest_source = nodes.size
+  for position in reverse 1..nodes.size {
+    if earliest_source >= position { found.push(position) }
+    for link in nodes[position].links { earliest_source = min(earliest_source, link.from) }
+  }
+
+  found.reversed()
+}
+
+fn piece(nodes: [Node], first: Size, last: Size) -> List<Node> {
+  var part: List<Node> = [Node { at: nodes[first].at, links: [] }]
+  for node in nodes[first + 1..last + 1] {
+    part.push(Node {
+      ..node,
+      links: node.links.map(link => Link { ..link, from: link.from - first }),
+    })
+  }
+
+  part
 }
