@@ -1,0 +1,30 @@
+#!/bin/sh
+# Balances programs that fill up to the whole 64 KiB once padded, in the shapes that are hardest for the pass.
+set -eu
+
+# Writes a program whose region is what the awk statements print.
+program() {
+  awk "BEGIN { srand(1); print \".scratch r6, r7\n.start\nnop\"; $2; print \".end\ndone: ret\" }" > "$1.s"
+}
+
+program straight 'for (i = 0; i < 65534; i++) print "nop"'
+program choices 'for (i = 0; i < 5000; i++) print "jz a" i "\nmul r0, r1\na" i ":"'
+program fan_in 'for (i = 0; i < 9000; i++) print "jz done\ninc r0"'
+program tangle 'for (i = 0; i < 7000; i++) print "a" i ": jc a" (i + 1 + int(rand() * 9)) "\ninc r0"
+  for (; i < 7010; i++) print "a" i ":"'
+
+# Each level needs a delay of its own, of some 13 bytes, so not many more than these fit.
+program nested 'for (i = 0; i < 3000; i++) print "jz a" i
+  for (i = 2999; i >= 0; i--) print "inc r0\na" i ":"'
+program loops 'for (i = 0; i < 2500; i++)
+  print "jz a" i "\nmov r1, " int(rand() * 256) "\nb" i ": nop\ndjnz r1, b" i "\na" i ":"'
+program slow_tangle 'for (i = 0; i < 1500; i++)
+  print "a" i ": jc a" (i + 1 + int(rand() * 9)) "\nmov r1, " int(rand() * 256) "\nmov r2, " \
+    int(rand() * 99 + 1) "\nb" i ": djnz r1, b" i "\ndjnz r2, b" i
+  for (; i < 1510; i++) print "a" i ":"'
+
+for name in straight choices fan_in tangle nested loops slow_tangle; do
+  "$PROGRAM" balance "$name.s" -o even.s 2> summary || { cat summary; exit 1; }
+  delay=$("$PROGRAM" measure even.s)
+  grep -qxF "after:  $delay" summary || { echo "$name: $delay, but: $(cat summary)"; exit 1; }
+done
