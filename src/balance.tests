@@ -107,3 +107,14 @@ test "the user's lines are kept in order" (seed: u64, size: BlockSize) {
     }
   }
 }
+
+// `balance` panics if what it made fails the proved checks.
+test "any tangle of jumps is balanced or refused" {
+  var padded = 0
+  for seed in u64(0)..3000 {
+    result = balance(assembly.parse(samples.tangle(seed))) catch Refusal(_) { continue }
+    if result.added_bytes > 0 { padded += 1 }
+  }
+
+  expect padded > 200
+}

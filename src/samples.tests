@@ -83,3 +83,34 @@ fn Author.add_loop(edit self, counter: Int) {
   @add_block(@rng.below(5), counter + 1)
   @lines.push("djnz r{counter}, {head}")
 }
+
+// Makes a program with no structure at all: its jumps and its marks may be anywhere.
+pub fn tangle(seed: u64) -> Text {
+  var author = Author { rng: random.new(seed) }
+  size = author.rng.between(3, 14)
+  start = author.rng.below(size / 2)
+  end = (start + author.rng.between(1, size)) % (size + 1)
+  author.lines.push(".scratch {author.pick(["r1", "r1, r2", "z", "r3, z, c"])}")
+  for at in 0..=size {
+    if at == start { author.lines.push(".start") }
+    if at == end { author.lines.push(".end") }
+    anywhere = "l{author.rng.below(size + 1)}"
+    nearby = "l{max(at - author.rng.below(3), 0)}"
+    later = "l{author.rng.between(min(at + 1, size), size)}"
+    counter = author.pick(["r1", "r2"])
+    statement = match if at == size { author.rng.below(2) } else { author.rng.below(20) } {
+      0 => "ret"
+      1 => "jmp {anywhere}"
+      2 => "jc {anywhere}"
+      3 => "jmp {later}"
+      4..=7 => "jz {later}"
+      8..=10 => "djnz {counter}, {nearby}"
+      11..=16 => "mov {counter}, {author.pick(["0", "2", "2"])}"
+      else => author.pick(["nop", "mul r3, r1", "inc r2", "out 0, r3"])
+    }
+
+    author.lines.push("l{at}: {statement}")
+  }
+
+  author.lines.join("\n")
+}
