@@ -19,3 +19,16 @@
 3. A region with a loop of unknown length is refused, and no code is written.
 4. Padding takes few bytes, and code that's already balanced gets none.
 5. My own lines, comments and marks are kept, in order. Only a jump's label may change.
+
+## Other rules that a user would notice
+- A route of more than 10^14 cycles is refused, and so is padding that doesn't fit in the 64 KiB.
+- A loop's count may be loaded before the start mark, and 0 means 256. Every way into the loop has
+  to bring the same count, apart from the jump back of an outer loop that has the same head.
+- The marks have to be on different instructions, and the start mark can't be inside a loop that
+  comes back to it before the end mark, even a counted one.
+- Code outside the marks that jumps into the region runs the padding that it meets there.
+- Added instructions end with `; padding`, and added labels are `pad1`, `pad2` and so on, skipping
+  any that are taken. Padding that needs a jump of its own goes at the end of the file.
+- Old padding counts as the user's code, and is never removed. An old first line is replaced.
+- Labels are case-sensitive, and nothing else is. Output lines end with LF.
+- `-o` may name the input, which is then replaced whole.

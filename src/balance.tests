@@ -118,3 +118,12 @@ test "any tangle of jumps is balanced or refused" {
 
   expect padded > 200
 }
+
+const pulse: [u8] = embed "../examples/pulse.s"
+
+test "the example gives the figures in README.md" {
+  result = balance(assembly.parse(pulse.utf8() else panic("the example is text")))
+  expect result.before == Spread { quickest: 12, slowest: 221 }
+  expect result.delay == 253 and result.added_bytes == 9
+  expect model.route_lengths(assembly.parse(result.code.text).program).keys() == [253]
+}

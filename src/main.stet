@@ -1,7 +1,7 @@
 import cli
 import io
 import system
-import ./assembly { Listing, SyntaxError }
+import ./assembly { Listing }
 import ./balance as balancing
 import ./program { Edge }
 import ./refusal { Refusal }
