@@ -1,3 +1,4 @@
+// The cycles so far plus the cycles left stay the same at each step from the start mark.
 part of timing_check
 
 spec fn holds(known: Known, values: Values) -> Bool {
@@ -30,42 +31,6 @@ spec fn cycles_left(left: Remaining, values: Values) -> Int {
     + share(left.laps[7], values[7])
 }
 
-proof fn constant_is_right(
-  instruction: Instruction,
-  known: Known,
-  values: Values,
-  answer: u8,
-  register: Register,
-) {
-  require holds(known, values)
-  claim if constants.value_after(instruction, instruction.is_taken(values), known, register)
-      is some(value) {
-    instruction.execute(values, answer)[register] == value
-  }
-
-  processor.keeps_unwritten(instruction, values, answer)
-}
-
-proof fn change_is_right(
-  instruction: Instruction,
-  known: Known,
-  values: Values,
-  answer: u8,
-  register: Register,
-  lap: Cycles,
-  next_lap: Cycles,
-) {
-  require holds(known, values)
-  claim if lap_change(instruction, instruction.is_taken(values), known, register, lap, next_lap)
-      is some(change) {
-    share(next_lap, instruction.execute(values, answer)[register])
-      == share(lap, values[register]) + change
-  }
-
-  processor.keeps_unwritten(instruction, values, answer)
-  constant_is_right(instruction, known, values, answer, register)
-}
-
 proof fn countdown_is_right(
   instruction: Instruction,
   known: Known,
@@ -92,16 +57,6 @@ proof fn countdown_is_right(
       share(next.laps[register], instruction.execute(values, answer)[register])
         == share(left.laps[register], values[register]) + change
     }
-  } by {
-    change_is_right(
-      instruction,
-      known,
-      values,
-      answer,
-      register,
-      left.laps[register],
-      next.laps[register],
-    )
   }
 }
 
@@ -132,14 +87,6 @@ proof fn step_is_sound(
   prove is_sound_edge(program, evidence, state.at, is_taken)
   if evidence.known[state.at] is some(known)
       and instruction.successor(state.at, is_taken) is some(to) {
-    prove every register in 0..register_count {
-      if constants.value_after(instruction, is_taken, known, register) is some(value) {
-        after.values[register] == value
-      }
-    } by {
-      constant_is_right(instruction, known, state.values, answer, register)
-    }
-
     if state.at != program.end
         and evidence.stages[state.at] is :timed(left)
         and evidence.stages[to] is :timed(next) {
@@ -212,7 +159,6 @@ proof fn leaves_within(
 
   if is_on_the_clock(program, evidence, state.at) {
     step_is_sound(program, evidence, delay, world, state)
-    prove run(program.code, world, now + 1) == step(program.code, world, state)
     if limit > 0 {
       leaves_within(program, evidence, delay, world, now + 1, limit - 1)
     }

@@ -1,3 +1,5 @@
+// The two programs agree on every live place. Padding moves only one of them, and a copy moves
+// both.
 part of value_check
 
 spec fn corresponds(evidence: Evidence, now: State, before: State) -> Bool {
@@ -21,14 +23,6 @@ proof fn padding_keeps_step(
   require behaves_alike(original, padded, evidence), corresponds(evidence, now, before)
   require evidence.origins[now.at].is_padding
   claim corresponds(evidence, step(padded.code, world, now), before)
-
-  prove fits_its_origin(original, padded, evidence, now.at)
-
-  processor.keeps_unwritten(
-    padded.code[now.at],
-    now.values,
-    world.answers.get(now.accesses.size) else 0,
-  )
 }
 
 proof fn copy_keeps_step(
@@ -43,14 +37,10 @@ proof fn copy_keeps_step(
   require not evidence.origins[now.at].is_padding
   claim corresponds(evidence, step(padded.code, world, now), step(original.code, world, before))
 
-  prove fits_its_origin(original, padded, evidence, now.at)
   prove covers_all_uses(original, evidence.live, before.at)
 
   own = original.code[before.at]
   answer = world.answers.get(now.accesses.size) else 0
-  prove padded.code[now.at].execute(now.values, answer) == own.execute(now.values, answer)
-  prove padded.code[now.at].is_taken(now.values) == own.is_taken(now.values)
-  prove padded.code[now.at].access(now.values) == own.access(now.values)
   processor.ignores_unread(own, now.values, before.values, answer)
   processor.keeps_unwritten(own, now.values, answer)
   processor.keeps_unwritten(own, before.values, answer)
