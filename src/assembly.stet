@@ -206,7 +206,10 @@ fn parse_place(word: Str) -> Place {
 }
 
 fn byte_named(word: Str) -> u8? {
-  if word.strip_prefix("0x") is some(digits) { return u8.of(try digits.parse_digits(16)) }
+  if word.lower_ascii().strip_prefix("0x") is some(digits) {
+    return u8.of(try digits.parse_digits(16))
+  }
+
   u8.of(try word.parse_digits(10))
 }
 

@@ -22,6 +22,11 @@ test "labels and marks belong to the next instruction" {
   expect listing.labels == Map.of_pairs([("top", 0), ("a", 1), ("b", 1)])
 }
 
+test "only labels are case-sensitive" {
+  expect complaint("MOV R1, 0X1F") == "accepted"
+  expect complaint("jz LAST") == "unknown label 'LAST'"
+}
+
 test "what's written reads back the same" (instruction: Instruction) {
   expected = if instruction is :jump(condition, _) { :jump(condition, 1) } else { instruction }
   expect parse(".start\n{format(instruction, "last")}\n.end\nlast: ret").program.code[0] == expected
