@@ -1,3 +1,6 @@
+import ./emulator { Machine, place_names }
+import ./processor { Access, Values }
+
 // Returns the error for a program whose second line is `line`.
 fn complaint(line: Str) -> Text {
   _ = parse(".start\n{line}\nnop\n.end\nlast: ret\nbeyond:") catch e {
@@ -63,6 +66,93 @@ test "each instruction has the bytes and cycles that README.md gives" {
   instruction = parse(".start\n{statement}\n.end\nlast: ret").program.code[0]
   expect instruction.bytes() == bytes and instruction.cycles() == cycles
   if instruction is :jump(_, _) { expect instruction.cycles(is_taken: true) == 3 }
+}
+
+// Every mnemonic but `ret`, with each kind of operand. A and B stand for registers, and N for a
+// number.
+fn statement_forms() -> List<Text> {
+  var forms: List<Text> = ["nop", "xchg A, B", "djnz A, last"]
+  for name in ["inc", "dec", "shl", "shr", "tst", "swap"] { forms.push("{name} A") }
+  for name in ["jmp", "jz", "jnz", "jc", "jnc"] { forms.push("{name} last") }
+  for value in ["B", "N"] {
+    for name in ["mov", "add", "adc", "sub", "sbc", "cmp", "and", "or", "xor", "mul", "ld", "in"] {
+      forms.push("{name} A, {value}")
+    }
+
+    for name in ["st", "out"] { forms.push("{name} {value}, A") }
+  }
+
+  forms
+}
+
+fn access_text(access: Access) -> Text {
+  match access {
+    :load(:memory, address) => "ld {address}"
+    :load(:ports, address) => "in {address}"
+    :store(:memory, address, value) => "st {address} {value}"
+    :store(:ports, address, value) => "out {address} {value}"
+  }
+}
+
+fn by_name(values: Values) -> Map<Text, Int> {
+  Map.of_pairs(List.filled_by(values.size, place => (place_names[place], Int(values[place]))))
+}
+
+// Runs a statement through the parser and the processor, and on the emulator, with all four
+// settings of the flags.
+fn check_meaning(statement: Str, registers: [u8; 8], answer: u8) {
+  text = ".start\n{statement}\nnop\n.end\nlast: ret"
+  (instruction, routine) = (parse(text).program.code[0], emulator.load(text))
+  for flags in u8(0)..4 {
+    var values: Values = [0; 10]
+    for register, value in registers { values[register] = value }
+    (values[zero_flag], values[carry_flag]) = (flags % 2, flags / 2)
+
+    var machine = Machine { values: by_name(values) }
+    machine.step(routine, answer)
+
+    is_taken = instruction.is_taken(values)
+    actual = Machine {
+      values: by_name(instruction.execute(values, answer)),
+      at: instruction.successor(0, is_taken) else panic("only ret leads nowhere"),
+      cycles: instruction.cycles(is_taken),
+      accesses: if instruction.access(values) is some(access) { [access_text(access)] } else { [] },
+    }
+
+    expect (statement, actual) == (statement, machine)
+  }
+}
+
+test "each mnemonic does what README.md says, at the edges of a byte" {
+  form = each(statement_forms()).replace("A", "r2").replace("B", "r5")
+  edges: List<u8> = [0, 1, 2, 15, 16, 127, 128, 254, 255]
+  for left in edges {
+    for right in edges {
+      check_meaning(form.replace("N", "{right}"), [90, 91, left, 93, 94, right, 96, 97], 77)
+    }
+  }
+}
+
+test "each mnemonic does what README.md says, for any operands and in either case" (
+  first: Register,
+  second: Register,
+  number: u8,
+  registers: [u8; 8],
+  answer: u8,
+) {
+  for form in statement_forms() {
+    statement = form.replace("A", "r{first}").replace("B", "r{second}")
+    check_meaning(statement.replace("N", "{number}"), registers, answer)
+    in_capitals = statement.replace("N", "0x{number.hex(2)}").upper_ascii().replace("LAST", "last")
+    check_meaning(in_capitals, registers, answer)
+  }
+}
+
+test ".scratch frees just the register or flag that it names" {
+  name = each(place_names)
+  scratch =
+    parse(".scratch {each(name, name.upper_ascii())}\n.start\nnop\n.end\nret").program.scratch
+  for place, other in place_names { expect scratch.has(place) == (other == name) }
 }
 
 test "a mistake is reported with its line" {
