@@ -1,3 +1,4 @@
+import ./emulator
 import ./helpers { source }
 import ./model
 import ./samples
@@ -75,16 +76,35 @@ test "the spread before is that of the real routes" (seed: u64, size: BlockSize)
   expect lengths.min() == before.quickest and lengths.max() == before.slowest
 }
 
+// Runs the text before and after balancing, on an emulator that shares no code with the pass.
+fn check_runs(text: Str) {
+  result = balance(assembly.parse(text))
+  (original, padded) = (emulator.load(text), emulator.load(result.code.text))
+  for inputs in u64(0)..10 {
+    (before, after) = (emulator.run(original, inputs), emulator.run(padded, inputs))
+    expect after.accesses == before.accesses and after.returned == before.returned
+    expect after.delays == before.delays.map(_ => result.delay)
+  }
+}
+
 test "balanced firmware does what it did before" (seed: u64, size: BlockSize) {
+  text = samples.firmware(seed, size)
+  check_runs(text)
+  check_runs(samples.restyled(text, seed))
+}
+
+test "padding spares a flag that's read later, when all else is free" {
+  use = each("jz b", "jnz b", "jc b", "jnc b", "adc r2, 0", "sbc r2, 0", "dec r2 | jc b")
+  choice = "djnz r0, a | jmp c | a: {"swap r3 | ".repeat(each(1..8))}c:"
+  before = ".scratch r1, z, c | in r0, 0 | and r0, 1 | in r4, 0 | sub r4, {each(0, 1)}"
+  check_runs(source("{before} | .start | {choice} | .end | {use} | out 0, r2 | b: ret"))
+}
+
+test "the added bytes are those that were reported" (seed: u64, size: BlockSize) {
   listing = assembly.parse(samples.firmware(seed, size))
   result = balance(listing)
   padded = assembly.parse(result.code.text).program
   expect padded.bytes() == listing.program.bytes() + result.added_bytes
-  for inputs in u64(0)..10 {
-    (before, after) = (model.run(listing.program, inputs), model.run(padded, inputs))
-    expect after.accesses == before.accesses and after.returned == before.returned
-    expect after.delays == before.delays.map(_ => result.delay)
-  }
 }
 
 test "balancing again changes nothing" (seed: u64, size: BlockSize) {
@@ -93,18 +113,25 @@ test "balancing again changes nothing" (seed: u64, size: BlockSize) {
   expect twice.code.text == once.code.text and twice.added_bytes == 0
 }
 
+// Returns a line without the label that it jumps to, if it's a jump.
+fn without_target(line: Str) -> Text {
+  statement = line.cut(';').0.trim_end()
+  words = statement.cut_last(':').1 else statement
+  is_jump = words.words().first() is some(name) and name.lower_ascii().has('j')
+  if not is_jump { return "{line}" }
+  label = words.words().list().last() else panic("it has a first word")
+  "{statement.trim_suffix(label)}{line[statement.size..]}"
+}
+
 test "the user's lines are kept in order" (seed: u64, size: BlockSize) {
-  text = samples.firmware(seed, size)
-  kept = balance(assembly.parse(text)).code.text
-    .lines()[1..]
-    .filter(line => not line.starts_with("pad") and not line.ends_with("; padding"))
-  expect kept.size == text.lines().size
-  for index, line in text.lines() {
-    if kept[index].cut_text("pad") is (jump, some(_)) {
-      expect line.starts_with(jump) and jump.contains("j")
-    } else {
-      expect kept[index] == line
-    }
+  plain = samples.firmware(seed, size)
+  for text in [plain, samples.restyled(plain, seed)] {
+    code = balance(assembly.parse(text)).code.text
+    expect not code.has('\r')
+    kept = code.lines()[1..]
+      .filter(line => not line.starts_with("pad") and not line.ends_with("; padding"))
+    expect kept.map(line => without_target(line)) == text.lines().map(line => without_target(line))
+    for index, line in text.lines() { expect kept[index] == line or kept[index].contains("pad") }
   }
 }
 

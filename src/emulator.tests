@@ -1,5 +1,6 @@
 // Runs assembly text as README.md describes it. It imports nothing from the program, so a slip in
 // the parser or the processor can't be in here too. It expects text that has no mistakes.
+import random
 
 data Statement { name: Text, operands: List<Text> }
 
@@ -119,4 +120,34 @@ pub fn Machine.step(edit self, routine: Routine, answer: Int) {
     }
     else => panic("no such instruction")
   }
+}
+
+// What the world sees of a run, and the cycles from each start mark to the next end mark.
+pub data Run { accesses: List<Text> = [], returned: List<Int> = [], delays: List<Int> = [] }
+
+// Runs until ret, or until the end mark has been passed five times. Each load gets a random byte.
+pub fn run(routine: Routine, seed: u64) -> Run {
+  var rng = random.new(seed), machine = Machine { values: Map() }
+  for name in place_names {
+    machine.values[name] = rng.below(2) * if name is "z" | "c" { 1 } else { rng.below(256) }
+  }
+
+  var seen = Run {}, started = 0
+  while seen.delays.size < 5 {
+    if machine.at == routine.start { started = machine.cycles }
+    if machine.at == routine.end { seen.delays.push(machine.cycles - started) }
+    name = routine.statements[machine.at].name[..]
+    if name == "ret" {
+      for place in place_names {
+        if not routine.scratch.has(place) { seen.returned.push(machine.value(place)) }
+      }
+
+      break
+    }
+
+    machine.step(routine, if name is "ld" | "in" { rng.below(2) * rng.below(256) } else { 0 })
+  }
+
+  seen.accesses = machine.accesses
+  seen
 }

@@ -1,6 +1,4 @@
-// Slow and plain ways to see what a program does, which use nothing of the pass.
-import random
-import ./processor { Access, Values, place_count }
+// A slow and plain way to time every route, which uses nothing of the pass.
 import ./program { Program }
 
 // Returns the cycles of every route between the marks. A `djnz` that jumps back counts down what a
@@ -41,40 +39,4 @@ pub fn route_lengths(program: Program) -> Set<Int> {
   }
 
   lengths
-}
-
-// What the world sees of a run, and the cycles from each start mark to the next end mark.
-pub data Run { accesses: List<Access> = [], returned: List<u8> = [], delays: List<Int> = [] }
-
-// Runs until ret, or until the end mark has been passed five times. Each load gets a random byte.
-pub fn run(program: Program, seed: u64) -> Run {
-  var rng = random.new(seed), values: Values = [0; place_count]
-  for edit value in values { value = u8(rng.below(2) * rng.below(256)) }
-
-  var seen = Run {}, at = 0, clock = 0
-  while seen.delays.size < 5 {
-    if at == program.start { clock = 0 }
-    if at == program.end { seen.delays.push(clock) }
-    instruction = program.code[at]
-    if instruction == :ret {
-      for place in 0..place_count {
-        if not program.scratch.has(place) { seen.returned.push(values[place]) }
-      }
-
-      break
-    }
-
-    var answer: u8 = 0
-    if instruction.access(values) is some(access) {
-      seen.accesses.push(access)
-      answer = u8(rng.below(2) * rng.below(256))
-    }
-
-    is_taken = instruction.is_taken(values)
-    clock += instruction.cycles(is_taken)
-    values = instruction.execute(values, answer)
-    at = instruction.successor(at, is_taken) else panic("only ret leads nowhere")
-  }
-
-  seen
 }

@@ -84,6 +84,31 @@ fn Author.add_loop(edit self, counter: Int) {
   @lines.push("djnz r{counter}, {head}")
 }
 
+// Writes the same firmware as people might: with comments, blank lines, capitals, tabs, labels in
+// front of other things, and CR LF.
+pub fn restyled(text: Str, seed: u64) -> Text {
+  var author = Author { rng: random.new(seed) }, styled = ""
+  for line in text.lines() {
+    if line.ends_with(":") and author.rng.chance(0.5) {
+      styled.add(line)
+      continue
+    }
+
+    // Only labels are case-sensitive, and these are `wait`, `l1`, `l2` and so on.
+    words = line.words().map(word => {
+      is_label = word == "wait" or word.ends_with(":") or (word[0] == 'l' and word != "ld")
+      if is_label or author.rng.chance(0.7) { "{word}" } else { word.upper_ascii() }
+    })
+
+    styled.add(author.pick(["", "  ", "\t"]))
+    styled.add(words.join(author.pick([" ", "\t", "   "])))
+    styled.add(author.pick(["", "", " ", ";l1", " ; note: jz l1, 5 µs", "\n", "\n; .end"]))
+    styled.add(author.pick(["\n", "\r\n"]))
+  }
+
+  styled
+}
+
 // Makes a program with no structure at all: its jumps and its marks may be anywhere.
 pub fn tangle(seed: u64) -> Text {
   var author = Author { rng: random.new(seed) }
