@@ -62,6 +62,36 @@ test "padding that can't fit is refused" {
   ) fails Refusal { reason: :no_room, at: 5 }
 }
 
+// Makes a program of `bytes` in all, from a region of `region_bytes` and code after its end mark.
+fn filled(region: Str, region_bytes: Int, bytes: Int) -> Text {
+  left = bytes - region_bytes - 1
+  "{region} | .end | a: {"mul r0, r0 | ".repeat(left / 2)}{"nop | ".repeat(left % 2)}ret"
+}
+
+test "padding may fill the 64 KiB to the last byte, and no further" {
+  // The first needs a nop, and the second needs 3 bytes of delay and a jump back.
+  (region, bytes, padding) = each((".start | jz a", 3, 1), (".start | jz a | mul r0, r1", 5, 6))
+  full = balanced(filled(region, bytes, 65_536 - padding))
+  expect full.added_bytes == padding and assembly.parse(full.code.text).program.bytes() == 65_536
+  expect balanced(filled(region, bytes, 65_537 - padding)) fails Refusal { reason: :no_room, .. }
+}
+
+// Returns a region with one route, which takes that many cycles.
+fn lasting(cycles: Int) -> Text {
+  var lines = ".start"
+  for at, instruction in delay.generate(cycles, places.empty().complement()) {
+    label = if instruction is :jump(_, head) { "l{head}" } else { "" }
+    lines.add(" | l{at}: {assembly.format(instruction, label)}")
+  }
+
+  "{lines} | .end | ret"
+}
+
+test "a route may take 10^14 cycles, and no more" {
+  expect balanced(lasting(100_000_000_000_000)).delay == 100_000_000_000_000
+  expect balanced(lasting(100_000_000_000_001)) fails Refusal { reason: :too_slow, .. }
+}
+
 type BlockSize = Int where 0 <= it <= 16
 
 test "every route takes the reported delay" (seed: u64, size: BlockSize) {
