@@ -92,6 +92,20 @@ test "a route may take 10^14 cycles, and no more" {
   expect balanced(lasting(100_000_000_000_001)) fails Refusal { reason: :too_slow, .. }
 }
 
+test "the first line gives the delay, however long, in place of an old one" {
+  (cycles, figure) = each(
+    (1, "1 cycle"),
+    (999, "999 cycles"),
+    (1001, "1,001 cycles"),
+    (4_294_967_297, "4,294,967,297 cycles"),
+    (100_000_000_000_000, "100,000,000,000,000 cycles"),
+  )
+  heading = "; evenpath: every route from .start to .end takes"
+  old_line = each("", "{heading} 7 cycles | ")
+  expect balanced("{old_line}{lasting(cycles)}").code.text
+    == source("{heading} {figure} | {lasting(cycles)}")
+}
+
 type BlockSize = Int where 0 <= it <= 16
 
 test "every route takes the reported delay" (seed: u64, size: BlockSize) {

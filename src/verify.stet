@@ -14,9 +14,17 @@ pub fn passes(original: Program, code: Rewritten, delay: Cycles) -> Bool {
   padded = (assembly.parse(code.text) catch _ { return false }).program
   timing = timing_evidence(padded) catch _ { return false }
   values = value_check.Evidence { origins: code.origins, live: liveness.find(original) }
-  timing_check.has_delay(padded, timing, delay)
+  states_delay(code.text, delay)
+    and timing_check.has_delay(padded, timing, delay)
     and value_check.behaves_alike(original, padded, values)
     and is_all_timed(padded, timing, code)
+}
+
+// The first line has the figure that a user keeps. It's spelled out here, and not taken from
+// `rewrite`, so that one slip can't change both.
+fn states_delay(text: Str, delay: Cycles) -> Bool {
+  figure = delay.with_noun("cycle", "cycles")
+  text.starts_with("; evenpath: every route from .start to .end takes {figure}\n")
 }
 
 // Padding that never finished would pass both checks, as a route that doesn't reach the end. This

@@ -2,17 +2,22 @@ import ./helpers { program_of, source }
 import ./value_check { Origin }
 
 // Checks a version of a small program that has one instruction of padding.
-fn passes_with(padding: Str, delay: Cycles) -> Bool {
+fn passes_with(padding: Str, delay: Cycles, stated: Str = "3 cycles") -> Bool {
   origins = [(0, false), (1, true), (1, false)].map(((at, is_padding)) => Origin { at, is_padding })
-  text = source(".start | jz a | {padding} | .end | a: ret")
+  heading = "; evenpath: every route from .start to .end takes {stated}"
+  text = source("{heading} | .start | jz a | {padding} | .end | a: ret")
   passes(program_of(".start | jz a | .end | a: ret"), Rewritten { text, origins }, delay)
 }
 
 test "the text has to pass every check" {
   expect passes_with("nop", 3)
-  expect not passes_with("nop", 4)
+  expect not passes_with("nop", 4, stated: "4 cycles")
   expect not passes_with("inc r0", 3)
   expect not passes_with("nonsense", 3)
 }
 
 test "padding that never finishes is rejected" { expect not passes_with("b: jmp b", 3) }
+
+test "the first line has to give the delay" {
+  expect not passes_with("nop", 3, stated: each("4 cycles", "30 cycles", "3 cycles or so", "3", ""))
+}
