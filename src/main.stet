@@ -3,6 +3,7 @@ import io
 import system
 import ./assembly { Listing }
 import ./balance as balancing
+import ./measure as measuring
 import ./program { Edge }
 import ./refusal { Refusal }
 import ./region
@@ -56,7 +57,7 @@ fn print(text: Str) {
 }
 
 fn describe_spread(spread: Spread) -> Text {
-  if spread.quickest == spread.slowest {
+  if spread.is_even() {
     return "every route takes {spread.slowest.with_noun("cycle", "cycles")}"
   }
 
@@ -72,10 +73,10 @@ fn describe_exits(listing: Listing, exits: [Edge]) -> List<Text> {
 fn measure(file: cli.FileOrDash) -> Outcome {
   listing = read_listing(file)
   found = region.find(listing.program) catch e { fail refused(file, listing, e) }
-  spread = timeline.measure(listing.program, found) catch e { fail refused(file, listing, e) }
+  spread = measuring.measure(listing.program, found) catch e { fail refused(file, listing, e) }
   print("{describe_spread(spread)}\n")
   for note in describe_exits(listing, found.exits) { print("{note}\n") }
-  if spread.quickest == spread.slowest { :done } else { :uneven }
+  if spread.is_even() { :done } else { :uneven }
 }
 
 fn balance(file: cli.FileOrDash, out: cli.File?) -> Outcome {

@@ -22,6 +22,18 @@ test "measure says how long the routes take" with scenarios {
   })
 }
 
+test "measure exits with 1 for routes that differ by one cycle" with scenarios {
+  (region, printed) = each(
+    ("jz a", "routes take 2 to 3 cycles\n"),
+    ("jz a | nop | nop", "routes take 3 to 4 cycles\n"),
+    ("mov r1, 0 | b: nop | djnz r1, b | jz a", "routes take 1,027 to 1,028 cycles\n"),
+  )
+  with_tool(() => {
+    expect run_command("measure -", input: source(".start | {region} | .end | a: ret"))
+      == CommandResult { exit_code: 1, stdout: printed }
+  })
+}
+
 test "balance writes the code, and says what it did" with scenarios {
   code = """
     ; evenpath: every route from .start to .end takes 11 cycles

@@ -112,6 +112,8 @@ fn quickest(nodes: [Node]) -> List<Int> {
 // The cycles that the quickest and the slowest routes between the marks take.
 pub data Spread { quickest: Int, slowest: Int }
 
+pub fn Spread.is_even(self) -> Bool { @quickest == @slowest }
+
 pub fn measure(program: Program, region: Region) -> Spread {
   Spread {
     quickest: build(program, region, quickest).times[program.end],

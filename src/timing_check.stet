@@ -8,6 +8,7 @@ import ./constants { Known }
 import ./execution { State, World, run, step }
 import ./processor { Instruction, Register, Values, code_space, register_count }
 import ./program { Program }
+import ./promises { Trip, always_takes, duration, joins_the_marks }
 import ./timeline { max_cycles }
 
 pub type Cycles = Int where 0 <= it <= max_cycles
@@ -24,22 +25,16 @@ pub data Evidence { known: List<Known?>, stages: List<Stage> }
 
 // If the check passes, then every run that gets from the start mark to the end mark takes `delay`
 // cycles to do so, whatever its registers began with and whatever it reads.
-pub proof fn delay_is_exact(
-  program: Program,
-  evidence: Evidence,
-  delay: Cycles,
-  world: World,
-  started: Size,
-  ended: Size,
-) {
-  require has_delay(program, evidence, delay), started <= ended
-  require run(program.code, world, started).at == program.start
-  require run(program.code, world, ended).at == program.end
-  require every steps in started..ended { run(program.code, world, steps).at != program.end }
+pub proof fn delay_is_exact(program: Program, evidence: Evidence, delay: Cycles) {
+  require has_delay(program, evidence, delay)
 
-  claim run(program.code, world, ended).cycles - run(program.code, world, started).cycles == delay
+  claim always_takes(program, delay)
 
-  keeps_time(program, evidence, delay, world, started, ended)
+  prove every trip: Trip {
+    if joins_the_marks(program, trip) { duration(program, trip) == delay }
+  } by {
+    keeps_time(program, evidence, delay, trip.world, trip.started, trip.ended)
+  }
 }
 
 pub spec fn is_on_the_clock(program: Program, evidence: Evidence, at: Int) -> Bool {

@@ -1,10 +1,15 @@
 import ./helpers { program_of }
+import ./region
 import ./verify
+
+fn evidence_for(program: Program) -> Evidence {
+  verify.timing_evidence(program, region.find(program))
+}
 
 // Returns the delays that the check accepts, of those below 1,000.
 fn accepted(lines: Str) -> List<Int> {
   program = program_of(".start | {lines} | .end | done: ret")
-  evidence = verify.timing_evidence(program)
+  evidence = evidence_for(program)
   List.filled_by(1000, delay => delay).filter(delay => has_delay(program, evidence, delay))
 }
 
@@ -20,8 +25,7 @@ test "no delay is accepted for uneven routes" {
 }
 
 test "evidence about other code is rejected" {
-  evidence =
-    verify.timing_evidence(program_of(".start | mov r1, 9 | a: nop | djnz r1, a | .end | ret"))
+  evidence = evidence_for(program_of(".start | mov r1, 9 | a: nop | djnz r1, a | .end | ret"))
   (first, body, is_right) = each(
     ("mov r1, 9", "nop", true),
     ("mov r1, 8", "nop", false),
@@ -35,7 +39,7 @@ test "evidence about other code is rejected" {
 
 test "a route can't be excused by calling it astray" {
   program = program_of(".start | jz a | mul r0, r0 | .end | a: ret")
-  var evidence = verify.timing_evidence(program_of(".start | jz a | nop | .end | a: ret"))
+  var evidence = evidence_for(program_of(".start | jz a | nop | .end | a: ret"))
   evidence.stages[1] = each(:astray, :untimed)
   expect not has_delay(program, evidence, 3)
 }

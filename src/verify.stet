@@ -4,7 +4,7 @@ import ./constants
 import ./liveness
 import ./processor { register_count }
 import ./program { Program }
-import ./region
+import ./region { Region }
 import ./rewrite { Rewritten }
 import ./timeline
 import ./timing_check { Cycles, Evidence, Remaining, Stage }
@@ -12,7 +12,7 @@ import ./value_check
 
 pub fn passes(original: Program, code: Rewritten, delay: Cycles) -> Bool {
   padded = (assembly.parse(code.text) catch _ { return false }).program
-  timing = timing_evidence(padded) catch _ { return false }
+  timing = timing_evidence(padded, region.find(padded)) catch _ { return false }
   values = value_check.Evidence { origins: code.origins, live: liveness.find(original) }
   states_delay(code.text, delay)
     and timing_check.has_delay(padded, timing, delay)
@@ -36,8 +36,7 @@ fn is_all_timed(padded: Program, timing: Evidence, code: Rewritten) -> Bool {
 }
 
 // The check only accepts this if every route is as long as the slowest.
-pub fn timing_evidence(program: Program) -> Evidence {
-  found = region.find(program)
+pub fn timing_evidence(program: Program, found: Region) -> Evidence {
   slowest = timeline.build(program, found, timeline.slowest)
   var stages: List<Stage> = found.leads_to_end.map(leads => if leads { :untimed } else { :astray })
   for at in found.order {

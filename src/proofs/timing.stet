@@ -100,7 +100,7 @@ proof fn run_is_described(
   evidence: Evidence,
   delay: Cycles,
   world: World,
-  steps: Size,
+  steps: Int,
 ) {
   require has_delay(program, evidence, delay)
   claim is_described(evidence, run(program.code, world, steps))
@@ -116,10 +116,10 @@ proof fn keeps_time(
   evidence: Evidence,
   delay: Cycles,
   world: World,
-  started: Size,
-  now: Size,
+  started: Int,
+  now: Int,
 ) {
-  require has_delay(program, evidence, delay), started <= now
+  require has_delay(program, evidence, delay), 0 <= started <= now
   require run(program.code, world, started).at == program.start
   require every steps in started..now { run(program.code, world, steps).at != program.end }
 
