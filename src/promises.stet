@@ -1,5 +1,6 @@
 // What users rely on, said of the runs of a program. Nothing here depends on how it's checked.
-import ./execution { World, run }
+import ./execution { State, World, run }
+import ./processor { Access, place_count }
 import ./program { Program }
 
 // The part of a run between two of its steps.
@@ -25,4 +26,50 @@ pub spec fn always_takes(program: Program, delay: Int) -> Bool {
   every trip: Trip {
     if joins_the_marks(program, trip) { duration(program, trip) == delay }
   }
+}
+
+// What can be seen of a run from outside, apart from its timing.
+pub spec type Event = start_mark | end_mark | access(Access) | returned([u8])
+
+// What the caller gets, with 0 for each scratch register and flag.
+pub spec fn returned_values(program: Program, state: State) -> [u8] {
+  range_list(0, place_count).map(place => {
+    if program.scratch.has(place) { 0 } else { state.values[place] }
+  })
+}
+
+// What's seen as the next instruction runs.
+pub spec fn events(program: Program, state: State) -> [Event] {
+  instruction = program.code.get(state.at) else return []
+  var seen: [Event] = []
+  if state.at == program.start { seen += [:start_mark] }
+  if state.at == program.end { seen += [:end_mark] }
+  if instruction.access(state.values) is some(access) { seen += [:access(access)] }
+  if instruction == :ret { seen += [:returned(returned_values(program, state))] }
+  seen
+}
+
+// All that's seen in a run's first steps, in order.
+pub spec fn history(program: Program, world: World, steps: Int) -> [Event] {
+  if steps <= 0 { return [] }
+  history(program, world, steps - 1) + events(program, run(program.code, world, steps - 1))
+}
+
+// A number of steps, with no limit.
+pub spec data Steps { count: Int }
+
+// Returns true if, whatever the leader does, the follower does too, sooner or later.
+pub spec fn can_follow(follower: Program, leader: Program) -> Bool {
+  every world: World {
+    every led: Steps {
+      any followed: Steps {
+        history(follower, world, followed.count) == history(leader, world, led.count)
+      }
+    }
+  }
+}
+
+// Returns true if the padded program does nothing new, and leaves nothing out.
+pub spec fn does_the_same(original: Program, padded: Program) -> Bool {
+  can_follow(original, padded) and can_follow(padded, original)
 }

@@ -5,6 +5,7 @@ import ./execution { State, World, run, step }
 import ./places { Places }
 import ./processor { Instruction, Place, code_space, place_count }
 import ./program { Program }
+import ./promises { Steps, can_follow, does_the_same, events, history, returned_values }
 
 // The original instruction that a padded program's instruction is a copy of, or is padding before.
 pub data Origin { at: Size, is_padding: Bool }
@@ -14,14 +15,17 @@ pub data Evidence {
   live: List<Places>,     // For each instruction of the original.
 }
 
+pub spec fn is_in_padding(padded: Program, origins: [Origin], world: World, steps: Int) -> Bool {
+  origins.get(run(padded.code, world, steps).at) is some(origin) and origin.is_padding
+}
+
 // How many of a padded program's first steps weren't padding.
 pub spec fn own_steps(padded: Program, origins: [Origin], world: World, steps: Int) -> Int {
   claim result >= 0
 
   if steps <= 0 { return 0 }
-  is_padding =
-    origins.get(run(padded.code, world, steps - 1).at) is some(origin) and origin.is_padding
-  own_steps(padded, origins, world, steps - 1) + if is_padding { 0 } else { 1 }
+  own_steps(padded, origins, world, steps - 1)
+    + if is_in_padding(padded, origins, world, steps - 1) { 0 } else { 1 }
 }
 
 // If the check passes, then the two programs keep in step in every run, apart from the padding.
@@ -30,7 +34,7 @@ pub proof fn padding_is_harmless(
   padded: Program,
   evidence: Evidence,
   world: World,
-  steps: Size,
+  steps: Int,
 ) {
   require behaves_alike(original, padded, evidence)
 
@@ -55,13 +59,38 @@ pub proof fn padding_is_harmless(
   keeps_in_step(original, padded, evidence, world, steps)
 }
 
+// Returns true if no run stays in padding for more than `limit` steps at a time.
+pub spec fn padding_finishes(padded: Program, origins: [Origin], limit: Int) -> Bool {
+  every world: World {
+    every now: Steps {
+      if now.count >= 0 {
+        any later in now.count..=now.count + limit {
+          not is_in_padding(padded, origins, world, later)
+        }
+      }
+    }
+  }
+}
+
+// If the padding also finishes, then only their timing can tell the two programs apart.
+pub proof fn behavior_is_kept(original: Program, padded: Program, evidence: Evidence, limit: Int) {
+  require behaves_alike(original, padded, evidence)
+  require padding_finishes(padded, evidence.origins, limit)
+
+  claim does_the_same(original, padded)
+
+  does_nothing_new(original, padded, evidence)
+  leaves_nothing_out(original, padded, evidence, limit)
+}
+
 pub fn behaves_alike(original: Program, padded: Program, evidence: Evidence) -> Bool {
   if evidence.live.size != original.code.size or evidence.origins.size != padded.code.size {
     return false
   }
 
   if max(original.code.size, padded.code.size) > code_space { return false }
-  evidence.origins.first() is some(entry)
+  padded.scratch == original.scratch
+    and evidence.origins.first() is some(entry)
     and entry.at == 0
     and (every at in 0..original.code.size { covers_all_uses(original, evidence.live, at) })
     and (every at in 0..padded.code.size { fits_its_origin(original, padded, evidence, at) })

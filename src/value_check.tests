@@ -10,7 +10,7 @@ fn accepts(lines: Str, added: Size, is_honest: Bool = true) -> Bool {
   var origins = List.filled_by(original.code.size, at => Origin { at, is_padding: false })
   origins.insert(added, Origin { at: added, is_padding: true })
   live = liveness.find(original).map(found => if is_honest { found } else { places.empty() })
-  behaves_alike(original, program_of(lines), Evidence { origins, live })
+  behaves_alike(original, program_of(".scratch r1, c | {lines}"), Evidence { origins, live })
 }
 
 fn with_padding(padding: Str) -> Text {
@@ -36,4 +36,8 @@ test "the user's instructions, jumps and marks have to stay as they were" {
   expect not accepts(".start | cmp r0, 1 | nop | jz a | a: inc r2 | .end | ret", 1)
   expect not accepts(".start | cmp r0, 1 | nop | jz a | .end | inc r2 | a: ret", 1)
   expect not accepts("cmp r0, 1 | .start | nop | jz a | inc r2 | .end | a: ret", 1)
+}
+
+test "the scratch registers have to stay as they were" {
+  expect not accepts(".scratch r2 | {with_padding("nop")}", 1)
 }

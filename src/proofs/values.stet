@@ -51,7 +51,7 @@ proof fn keeps_in_step(
   padded: Program,
   evidence: Evidence,
   world: World,
-  steps: Size,
+  steps: Int,
 ) {
   require behaves_alike(original, padded, evidence)
   claim corresponds(
@@ -69,5 +69,136 @@ proof fn keeps_in_step(
     } else {
       copy_keeps_step(original, padded, evidence, world, now, before)
     }
+  }
+}
+
+proof fn events_agree(
+  original: Program,
+  padded: Program,
+  evidence: Evidence,
+  now: State,
+  before: State,
+) {
+  require behaves_alike(original, padded, evidence), corresponds(evidence, now, before)
+  claim events(padded, now)
+    == if evidence.origins[now.at].is_padding { [] } else { events(original, before) }
+
+  prove fits_its_origin(original, padded, evidence, now.at)
+  prove covers_all_uses(original, evidence.live, before.at)
+
+  if not evidence.origins[now.at].is_padding {
+    own = original.code[before.at]
+    processor.ignores_unread(own, now.values, before.values, 0)
+    prove padded.code[now.at].access(now.values) == own.access(before.values)
+    if own == :ret {
+      prove returned_values(padded, now) == returned_values(original, before)
+    }
+  }
+}
+
+proof fn histories_agree(
+  original: Program,
+  padded: Program,
+  evidence: Evidence,
+  world: World,
+  steps: Int,
+) {
+  require behaves_alike(original, padded, evidence)
+  claim history(padded, world, steps)
+    == history(original, world, own_steps(padded, evidence.origins, world, steps))
+
+  if steps > 0 {
+    histories_agree(original, padded, evidence, world, steps - 1)
+    keeps_in_step(original, padded, evidence, world, steps - 1)
+    now = run(padded.code, world, steps - 1)
+    before = run(original.code, world, own_steps(padded, evidence.origins, world, steps - 1))
+    events_agree(original, padded, evidence, now, before)
+  }
+}
+
+// Gives the prover the number of steps that an `any` asks for.
+proof fn follows_by(follower: Program, world: World, steps: Steps, seen: [promises.Event]) {
+  require history(follower, world, steps.count) == seen
+  claim any followed: Steps { history(follower, world, followed.count) == seen }
+}
+
+proof fn does_nothing_new(original: Program, padded: Program, evidence: Evidence) {
+  require behaves_alike(original, padded, evidence)
+  claim can_follow(original, padded)
+
+  prove every world: World {
+    every led: Steps {
+      any followed: Steps {
+        history(original, world, followed.count) == history(padded, world, led.count)
+      }
+    }
+  } by {
+    histories_agree(original, padded, evidence, world, led.count)
+    own = Steps { count: own_steps(padded, evidence.origins, world, led.count) }
+    follows_by(original, world, own, history(padded, world, led.count))
+  }
+}
+
+// The first step from `now` on that isn't padding, if there's one within `limit`.
+spec fn after_padding(
+  padded: Program,
+  origins: [Origin],
+  world: World,
+  now: Int,
+  limit: Int,
+) -> Int {
+  decreases limit
+  claim result >= now
+  claim if now >= 0 {
+    own_steps(padded, origins, world, result) == own_steps(padded, origins, world, now)
+  }
+
+  claim if any later in now..=now + limit { not is_in_padding(padded, origins, world, later) } {
+    not is_in_padding(padded, origins, world, result)
+  }
+
+  if limit <= 0 or not is_in_padding(padded, origins, world, now) { return now }
+  after_padding(padded, origins, world, now + 1, limit - 1)
+}
+
+// The steps that the padded program needs to get through `own` of the original's.
+spec fn steps_for(padded: Program, origins: [Origin], world: World, own: Int, limit: Int) -> Int {
+  claim result >= 0
+
+  if own <= 0 { return 0 }
+  after_padding(padded, origins, world, steps_for(padded, origins, world, own - 1, limit), limit)
+    + 1
+}
+
+proof fn catches_up(padded: Program, origins: [Origin], world: World, own: Int, limit: Int) {
+  require padding_finishes(padded, origins, limit)
+  claim own_steps(padded, origins, world, steps_for(padded, origins, world, own, limit))
+    == max(own, 0)
+
+  if own > 0 {
+    catches_up(padded, origins, world, own - 1, limit)
+    now = Steps { count: steps_for(padded, origins, world, own - 1, limit) }
+    prove any later in now.count..=now.count + limit {
+      not is_in_padding(padded, origins, world, later)
+    }
+  }
+}
+
+proof fn leaves_nothing_out(original: Program, padded: Program, evidence: Evidence, limit: Int) {
+  require behaves_alike(original, padded, evidence)
+  require padding_finishes(padded, evidence.origins, limit)
+  claim can_follow(padded, original)
+
+  prove every world: World {
+    every led: Steps {
+      any followed: Steps {
+        history(padded, world, followed.count) == history(original, world, led.count)
+      }
+    }
+  } by {
+    steps = Steps { count: steps_for(padded, evidence.origins, world, led.count, limit) }
+    catches_up(padded, evidence.origins, world, led.count, limit)
+    histories_agree(original, padded, evidence, world, steps.count)
+    follows_by(padded, world, steps, history(original, world, led.count))
   }
 }
