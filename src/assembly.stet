@@ -39,6 +39,8 @@ type Outline {
 }
 
 pub fn parse(source: Str) -> Listing {
+  claim if succeeds { result.program.bytes() <= 65_536 }
+
   lines: List<Text> = source.lines().map(line => "{line}")
   var outline = Outline {}
   for index, line in lines {

@@ -6,6 +6,7 @@ import ./liveness
 import ./places { Places }
 import ./processor { code_space }
 import ./program { Edge, Program }
+import ./promises { is_balanced }
 import ./refusal { Refusal }
 import ./region { Region }
 import ./rewrite { Patch, Rewritten }
@@ -23,7 +24,7 @@ pub data Balanced {
 }
 
 pub fn balance(listing: Listing) -> Balanced {
-  claim if succeeds { verify.passes(listing.program, result.code, result.delay) }
+  claim if succeeds { is_balanced(listing.program, result.code.text, result.delay) }
 
   program = listing.program
   found = region.find(program)

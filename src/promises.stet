@@ -1,4 +1,5 @@
 // What users rely on, said of the runs of a program. Nothing here depends on how it's checked.
+import ./assembly
 import ./execution { State, World, run }
 import ./processor { Access, place_count }
 import ./program { Program }
@@ -72,4 +73,18 @@ pub spec fn can_follow(follower: Program, leader: Program) -> Bool {
 // Returns true if the padded program does nothing new, and leaves nothing out.
 pub spec fn does_the_same(original: Program, padded: Program) -> Bool {
   can_follow(original, padded) and can_follow(padded, original)
+}
+
+pub spec fn states_delay(text: [u8], delay: Int) -> Bool {
+  figure = decimal_with_commas(delay) + if delay == 1 { " cycle" } else { " cycles" }
+  text.starts_with("; evenpath: every route from .start to .end takes " + figure + "\n")
+}
+
+// All that `balance` promises of the text that it writes.
+pub spec fn is_balanced(original: Program, text: Str, delay: Int) -> Bool {
+  states_delay(text, delay)
+    and assembly.parse(text) returns padded
+    and padded.program.bytes() <= 65_536
+    and always_takes(padded.program, delay)
+    and does_the_same(original, padded.program)
 }

@@ -42,7 +42,7 @@ pub spec fn is_on_the_clock(program: Program, evidence: Evidence, at: Int) -> Bo
 }
 
 // This is more than any `Remaining` can come to.
-const step_limit = max_cycles * 256 * register_count
+pub const step_limit = max_cycles * 256 * register_count
 
 // No run stays in the timed code forever.
 pub proof fn never_stalls(
@@ -50,9 +50,9 @@ pub proof fn never_stalls(
   evidence: Evidence,
   delay: Cycles,
   world: World,
-  now: Size,
+  now: Int,
 ) {
-  require has_delay(program, evidence, delay)
+  require has_delay(program, evidence, delay), now >= 0
 
   claim any later in now..=now + step_limit {
     not is_on_the_clock(program, evidence, run(program.code, world, later).at)

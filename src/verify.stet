@@ -1,37 +1,67 @@
 // Reads back the text that's about to be written, and puts it through the proved checks.
 import ./assembly
 import ./constants
+import ./execution { World }
 import ./liveness
 import ./processor { register_count }
 import ./program { Program }
+import ./promises { Steps, is_balanced, states_delay }
 import ./region { Region }
 import ./rewrite { Rewritten }
 import ./timeline
-import ./timing_check { Cycles, Evidence, Remaining, Stage }
-import ./value_check
+import ./timing_check { Cycles, Evidence, Remaining, Stage, step_limit }
+import ./value_check { is_in_padding }
 
 pub fn passes(original: Program, code: Rewritten, delay: Cycles) -> Bool {
+  claim if result { is_balanced(original, code.text, delay) }
+
   padded = (assembly.parse(code.text) catch _ { return false }).program
   timing = timing_evidence(padded, region.find(padded)) catch _ { return false }
   values = value_check.Evidence { origins: code.origins, live: liveness.find(original) }
-  states_delay(code.text, delay)
+  is_right = has_heading(code.text, delay)
     and timing_check.has_delay(padded, timing, delay)
     and value_check.behaves_alike(original, padded, values)
     and is_all_timed(padded, timing, code)
+  if not is_right { return false }
+
+  proof timing_check.delay_is_exact(padded, timing, delay)
+  proof timed_padding_finishes(padded, timing, code, delay)
+  proof value_check.behavior_is_kept(original, padded, values, step_limit)
+  true
 }
 
 // The first line has the figure that a user keeps. It's spelled out here, and not taken from
 // `rewrite`, so that one slip can't change both.
-fn states_delay(text: Str, delay: Cycles) -> Bool {
+fn has_heading(text: Str, delay: Cycles) -> Bool {
+  claim result == states_delay(text, delay)
+
   figure = delay.with_noun("cycle", "cycles")
   text.starts_with("; evenpath: every route from .start to .end takes {figure}\n")
 }
 
 // Padding that never finished would pass both checks, as a route that doesn't reach the end. This
-// rules that out, by `timing_check.never_stalls`.
+// rules that out.
 fn is_all_timed(padded: Program, timing: Evidence, code: Rewritten) -> Bool {
   every at, origin in code.origins {
     not origin.is_padding or (at != padded.end and timing.stages[at] is :timed(_))
+  }
+}
+
+proof fn timed_padding_finishes(padded: Program, timing: Evidence, code: Rewritten, delay: Cycles) {
+  require timing_check.has_delay(padded, timing, delay)
+  require code.origins.size == padded.code.size, is_all_timed(padded, timing, code)
+  claim value_check.padding_finishes(padded, code.origins, step_limit)
+
+  prove every world: World {
+    every now: Steps {
+      if now.count >= 0 {
+        any later in now.count..=now.count + step_limit {
+          not is_in_padding(padded, code.origins, world, later)
+        }
+      }
+    }
+  } by {
+    timing_check.never_stalls(padded, timing, delay, world, now.count)
   }
 }
 
