@@ -3,10 +3,11 @@ import ./assembly { Listing }
 import ./delay { Prices }
 import ./landing { Arrival }
 import ./liveness
+import ./measure { measure }
 import ./places { Places }
 import ./processor { code_space }
 import ./program { Edge, Program }
-import ./promises { is_balanced }
+import ./promises { has_loop_of_unknown_length, is_balanced }
 import ./refusal { Refusal }
 import ./region { Region }
 import ./rewrite { Patch, Rewritten }
@@ -25,9 +26,11 @@ pub data Balanced {
 
 pub fn balance(listing: Listing) -> Balanced {
   claim if succeeds { is_balanced(listing.program, result.code.text, result.delay) }
+  claim if has_loop_of_unknown_length(listing.program) { fails }
 
   program = listing.program
   found = region.find(program)
+  before = measure(program, found)
   live = liveness.find(program)
   sites = schedule.sites_of(program, live)
   var prices = Prices.new()
@@ -45,13 +48,7 @@ pub fn balance(listing: Listing) -> Balanced {
   code = rewrite.apply(listing, patches, delay_cycles)
   if not verify.passes(program, code, delay_cycles) { panic("the padded code failed its check") }
 
-  Balanced {
-    code,
-    delay: delay_cycles,
-    added_bytes,
-    before: timeline.measure(program, found),
-    exits: found.exits,
-  }
+  Balanced { code, delay: delay_cycles, added_bytes, before, exits: found.exits }
 }
 
 fn patches_for(program: Program, found: Region, planned: Timeline, live: [Places]) -> List<Patch> {

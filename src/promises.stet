@@ -1,20 +1,26 @@
 // What users rely on, said of the runs of a program. Nothing here depends on how it's checked.
 import ./assembly
 import ./execution { State, World, run }
-import ./processor { Access, place_count }
+import ./processor { Access, code_space, place_count }
 import ./program { Program }
+
+// A number of steps, with no limit.
+pub spec data Steps { count: Int }
 
 // The part of a run between two of its steps.
 pub spec data Trip { world: World, started: Int, ended: Int }
 
-// Returns true if the trip begins at the start mark, and goes as far as the next end mark.
-pub spec fn joins_the_marks(program: Program, trip: Trip) -> Bool {
+// Returns true if the trip begins at the start mark, and goes no further than the next end mark.
+pub spec fn is_timed(program: Program, trip: Trip) -> Bool {
   0 <= trip.started <= trip.ended
     and run(program.code, trip.world, trip.started).at == program.start
-    and run(program.code, trip.world, trip.ended).at == program.end
     and every steps in trip.started..trip.ended {
       run(program.code, trip.world, steps).at != program.end
     }
+}
+
+pub spec fn joins_the_marks(program: Program, trip: Trip) -> Bool {
+  is_timed(program, trip) and run(program.code, trip.world, trip.ended).at == program.end
 }
 
 pub spec fn duration(program: Program, trip: Trip) -> Int {
@@ -27,6 +33,61 @@ pub spec fn always_takes(program: Program, delay: Int) -> Bool {
   every trip: Trip {
     if joins_the_marks(program, trip) { duration(program, trip) == delay }
   }
+}
+
+// Returns true if the end mark is within `hops` instructions, when any branch may go either way.
+pub spec fn leads_to_end(program: Program, at: Int, hops: Int) -> Bool {
+  decreases hops
+
+  if at == program.end { return true }
+  if hops <= 0 or not 0 <= at < min(program.code.size, code_space) { return false }
+  (program.code[at].successor(at, false) is some(next) and leads_to_end(program, next, hops - 1))
+    or (program.code[at].successor(at, true) is some(to) and leads_to_end(program, to, hops - 1))
+}
+
+// Returns true if no run spends more than `limit` cycles after the start mark while it has a way to
+// the end mark. That covers a run that spins in a loop, and never takes the way out.
+pub spec fn takes_at_most(program: Program, limit: Int) -> Bool {
+  every trip: Trip {
+    every hops: Steps {
+      if is_timed(program, trip)
+          and leads_to_end(program, run(program.code, trip.world, trip.ended).at, hops.count) {
+        duration(program, trip) <= limit
+      }
+    }
+  }
+}
+
+// An instruction that ran, and the way that it went.
+pub spec data Move { at: Int, is_taken: Bool }
+
+pub spec fn route(program: Program, world: World, started: Int, ended: Int) -> [Move] {
+  decreases ended - started
+
+  if ended <= started { return [] }
+  state = run(program.code, world, ended - 1)
+  is_taken = program.code.get(state.at) is some(instruction) and instruction.is_taken(state.values)
+  route(program, world, started, ended - 1) + [Move { at: state.at, is_taken }]
+}
+
+pub spec data Comparison { short: Trip, long: Trip, laps: List<Move> }
+
+// Returns true if the long trip makes all the moves of the short one, and some more. As both join
+// the marks, those can only be more laps of a loop.
+pub spec fn differs_by_laps(program: Program, pair: Comparison) -> Bool {
+  joins_the_marks(program, pair.short)
+    and joins_the_marks(program, pair.long)
+    and pair.laps.size > 0
+    and is_permutation(
+      route(program, pair.long.world, pair.long.started, pair.long.ended),
+      route(program, pair.short.world, pair.short.started, pair.short.ended) + pair.laps,
+    )
+}
+
+// Returns true if two runs can differ by just some laps, or one can outlast the longest delay.
+pub spec fn has_loop_of_unknown_length(program: Program) -> Bool {
+  (any pair: Comparison { differs_by_laps(program, pair) })
+    or not takes_at_most(program, 100_000_000_000_000)
 }
 
 // What can be seen of a run from outside, apart from its timing.
@@ -55,9 +116,6 @@ pub spec fn history(program: Program, world: World, steps: Int) -> [Event] {
   if steps <= 0 { return [] }
   history(program, world, steps - 1) + events(program, run(program.code, world, steps - 1))
 }
-
-// A number of steps, with no limit.
-pub spec data Steps { count: Int }
 
 // Returns true if, whatever the leader does, the follower does too, sooner or later.
 pub spec fn can_follow(follower: Program, leader: Program) -> Bool {

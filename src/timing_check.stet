@@ -1,14 +1,18 @@
-// Checks that a program has a constant delay. It trusts nothing that the rest of the pass found.
+// Checks a program's delay, and that its loops have known lengths. It trusts nothing that the rest
+// of the pass found.
 //
 // The evidence gives a formula, for each timed instruction, for the cycles that are left until the
-// end mark. If each edge lowers that by just what it takes, then so does every route.
-part proofs/timing
+// end mark. If each edge lowers that by just what it takes, then so does every route. If each
+// lowers it by a fixed amount that may be more, then no route has room for one more lap.
+part proofs/timing, proofs/loops
 
 import ./constants { Known }
 import ./execution { State, World, run, step }
 import ./processor { Instruction, Register, Values, code_space, register_count }
 import ./program { Program }
-import ./promises { Trip, always_takes, duration, joins_the_marks }
+import ./promises { Comparison, Move, Steps, Trip, always_takes, differs_by_laps, duration }
+import ./promises { has_loop_of_unknown_length, is_timed, joins_the_marks, leads_to_end, route }
+import ./promises { takes_at_most }
 import ./timeline { max_cycles }
 
 pub type Cycles = Int where 0 <= it <= max_cycles
@@ -23,6 +27,9 @@ pub type Stage =
 
 pub data Evidence { known: List<Known?>, stages: List<Stage> }
 
+// How the cycles that an edge takes have to compare with those that the evidence allows it.
+pub type Fit = exactly | at_most
+
 // If the check passes, then every run that gets from the start mark to the end mark takes `delay`
 // cycles to do so, whatever its registers began with and whatever it reads.
 pub proof fn delay_is_exact(program: Program, evidence: Evidence, delay: Cycles) {
@@ -33,7 +40,31 @@ pub proof fn delay_is_exact(program: Program, evidence: Evidence, delay: Cycles)
   prove every trip: Trip {
     if joins_the_marks(program, trip) { duration(program, trip) == delay }
   } by {
-    keeps_time(program, evidence, delay, trip.world, trip.started, trip.ended)
+    keeps_time(program, evidence, delay, :exactly, trip.world, trip.started, trip.ended)
+  }
+}
+
+// Even if the routes differ, none is slower than `delay`, and their loops have known lengths.
+pub proof fn loops_are_counted(program: Program, evidence: Evidence, delay: Cycles, fit: Fit) {
+  require fits_delay(program, evidence, delay, fit)
+
+  claim takes_at_most(program, delay)
+  claim not has_loop_of_unknown_length(program)
+
+  prove every trip: Trip {
+    every hops: Steps {
+      if is_timed(program, trip)
+          and leads_to_end(program, run(program.code, trip.world, trip.ended).at, hops.count) {
+        duration(program, trip) <= delay
+      }
+    }
+  } by {
+    is_not_late(program, evidence, delay, fit, trip, hops.count)
+  }
+
+  prove takes_at_most(program, max_cycles)
+  prove every pair: Comparison { not differs_by_laps(program, pair) } by {
+    has_no_spare_lap(program, evidence, delay, fit, pair)
   }
 }
 
@@ -58,11 +89,15 @@ pub proof fn never_stalls(
     not is_on_the_clock(program, evidence, run(program.code, world, later).at)
   }
 
-  run_is_described(program, evidence, delay, world, now)
+  run_is_described(program, evidence, delay, :exactly, world, now)
   leaves_within(program, evidence, delay, world, now, step_limit)
 }
 
 pub fn has_delay(program: Program, evidence: Evidence, delay: Cycles) -> Bool {
+  fits_delay(program, evidence, delay, :exactly)
+}
+
+pub fn fits_delay(program: Program, evidence: Evidence, delay: Cycles, fit: Fit) -> Bool {
   size = program.code.size
   if evidence.known.size != size or evidence.stages.size != size { return false }
   if size > code_space or program.start >= size or program.end >= size { return false }
@@ -72,7 +107,8 @@ pub fn has_delay(program: Program, evidence: Evidence, delay: Cycles) -> Bool {
     and is_fixed(evidence.stages[program.start], delay)
     and is_fixed(evidence.stages[program.end], 0)
     and every at in 0..size {
-      is_sound_edge(program, evidence, at, false) and is_sound_edge(program, evidence, at, true)
+      is_sound_edge(program, evidence, fit, at, false)
+        and is_sound_edge(program, evidence, fit, at, true)
     }
 }
 
@@ -80,7 +116,13 @@ fn is_fixed(stage: Stage, cycles: Cycles) -> Bool {
   stage is :timed(left) and left.base == cycles and left.laps.all(lap => lap == 0)
 }
 
-fn is_sound_edge(program: Program, evidence: Evidence, from: Size, is_taken: Bool) -> Bool {
+fn is_sound_edge(
+  program: Program,
+  evidence: Evidence,
+  fit: Fit,
+  from: Size,
+  is_taken: Bool,
+) -> Bool {
   require from < program.code.size
   require evidence.known.size == program.code.size, evidence.stages.size == program.code.size
 
@@ -101,32 +143,38 @@ fn is_sound_edge(program: Program, evidence: Evidence, from: Size, is_taken: Boo
   match (evidence.stages[from], evidence.stages[to]) {
     (:untimed, _) | (_, :astray) => true
     (:timed(_), _) if from == program.end => true
-    (:timed(left), :timed(next)) => counts_down(instruction, is_taken, before, left, next)
+    (:timed(left), :timed(next)) => {
+      allowed = allowance(instruction, is_taken, before, left, next) else return false
+      match fit {
+        :exactly => instruction.cycles(is_taken) == allowed
+        :at_most => instruction.cycles(is_taken) <= allowed
+      }
+    }
     else => false
   }
 }
 
-// Returns true if the cycles left fall by just what the instruction takes.
-fn counts_down(
+// Returns how far the cycles left fall along an edge, if that's the same in every run.
+fn allowance(
   instruction: Instruction,
   is_taken: Bool,
   known: Known,
   left: Remaining,
   next: Remaining,
-) -> Bool {
+) -> Int? {
   var change = next.base - left.base
   for register in 0..register_count {
-    change += lap_change(
+    change += try lap_change(
       instruction,
       is_taken,
       known,
       register,
       left.laps[register],
       next.laps[register],
-    ) else return false
+    )
   }
 
-  change + instruction.cycles(is_taken) == 0
+  -change
 }
 
 // Returns how one register's share of the cycles left changes, if that's the same in every run.

@@ -43,3 +43,24 @@ test "a route can't be excused by calling it astray" {
   evidence.stages[1] = each(:astray, :untimed)
   expect not has_delay(program, evidence, 3)
 }
+
+test "uneven routes fit within the slowest one's delay, and no less" {
+  program = program_of(".start | mov r1, 9 | a: jz b | b: djnz r1, a | .end | ret")
+  expect fits_delay(program, evidence_for(program), 55, :at_most)
+  expect not fits_delay(program, evidence_for(program), 54, :at_most)
+}
+
+test "a loop of unknown length doesn't fit, however much time it's allowed" {
+  roomy = program_of(".start | mov r1, 200 | a: mul r0, r0 | djnz r1, a | .end | b: ret")
+  (lines, is_counted) = each(
+    ("mov r1, 2 | a: nop | djnz r1, a", true),
+    ("in r1, 0 | a: nop | djnz r1, a", false),
+    ("mov r1, 2 | a: dec r1 | djnz r1, a", false),
+    ("mov r1, 2 | a: jz b | djnz r1, a", false),
+    ("mov r1, 2 | a: jz a | djnz r1, a", false),
+    ("mov r1, 2 | a: nop | jnz a", false),
+  )
+  program = program_of(".start | {lines} | .end | b: ret")
+  evidence = Evidence { ..evidence_for(roomy), known: constants.find(program) }
+  expect fits_delay(program, evidence, 2401, :at_most) == is_counted
+}

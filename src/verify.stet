@@ -65,7 +65,7 @@ proof fn timed_padding_finishes(padded: Program, timing: Evidence, code: Rewritt
   }
 }
 
-// The check only accepts this if every route is as long as the slowest.
+// This allows every route as long as the slowest takes, so it only fits exactly if they're even.
 pub fn timing_evidence(program: Program, found: Region) -> Evidence {
   slowest = timeline.build(program, found, timeline.slowest)
   var stages: List<Stage> = found.leads_to_end.map(leads => if leads { :untimed } else { :astray })

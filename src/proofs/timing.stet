@@ -1,4 +1,4 @@
-// The cycles so far plus the cycles left stay the same at each step from the start mark.
+// The cycles allowed so far plus the cycles left stay the same at each step from the start mark.
 part of timing_check
 
 spec fn holds(known: Known, values: Values) -> Bool {
@@ -31,6 +31,23 @@ spec fn cycles_left(left: Remaining, values: Values) -> Int {
     + share(left.laps[7], values[7])
 }
 
+// The cycles that the evidence allows a move. Only a timed one's matter.
+spec fn allowed_for(program: Program, evidence: Evidence, move: Move) -> Int {
+  claim result >= 1
+
+  if not 0 <= move.at < min(program.code.size, code_space) { return 1 }
+  instruction = program.code[move.at]
+  to = instruction.successor(move.at, move.is_taken) else return 1
+  some(some(known)) = evidence.known.get(move.at) else return 1
+  some(:timed(left)) = evidence.stages.get(move.at) else return 1
+  some(:timed(next)) = evidence.stages.get(to) else return 1
+  max(allowance(instruction, move.is_taken, known, left, next) else 1, 1)
+}
+
+spec fn allowed_in_all(program: Program, evidence: Evidence, moves: [Move]) -> Int {
+  moves.sum(move => allowed_for(program, evidence, move))
+}
+
 proof fn countdown_is_right(
   instruction: Instruction,
   known: Known,
@@ -40,10 +57,10 @@ proof fn countdown_is_right(
   next: Remaining,
 ) {
   require holds(known, values)
-  require counts_down(instruction, instruction.is_taken(values), known, left, next)
-  claim cycles_left(next, instruction.execute(values, answer))
-      + instruction.cycles(instruction.is_taken(values))
-    == cycles_left(left, values)
+  claim if allowance(instruction, instruction.is_taken(values), known, left, next)
+      is some(allowed) {
+    cycles_left(next, instruction.execute(values, answer)) + allowed == cycles_left(left, values)
+  }
 
   prove every register in 0..register_count {
     if lap_change(
@@ -64,18 +81,22 @@ proof fn step_is_sound(
   program: Program,
   evidence: Evidence,
   delay: Cycles,
+  fit: Fit,
   world: World,
   state: State,
 ) {
-  require has_delay(program, evidence, delay), is_described(evidence, state)
+  require fits_delay(program, evidence, delay, fit), is_described(evidence, state)
 
   spec after = step(program.code, world, state)
+  spec move = Move { at: state.at, is_taken: program.code[state.at].is_taken(state.values) }
+  spec allowed = allowed_for(program, evidence, move)
   claim is_described(evidence, after)
   claim if evidence.stages[state.at] is :astray { evidence.stages[after.at] is :astray }
   claim if state.at != program.end and evidence.stages[state.at] is :timed(left) {
     after.cycles > state.cycles and match evidence.stages[after.at] {
-      :timed(next) => after.cycles + cycles_left(next, after.values)
-        == state.cycles + cycles_left(left, state.values)
+      :timed(next) => cycles_left(next, after.values) + allowed == cycles_left(left, state.values)
+        and after.cycles - state.cycles <= allowed
+        and (fit == :at_most or after.cycles - state.cycles == allowed)
       :astray => true
       :untimed => false
     }
@@ -84,7 +105,7 @@ proof fn step_is_sound(
   instruction = program.code[state.at]
   is_taken = instruction.is_taken(state.values)
   answer = world.answers.get(state.accesses.size) else 0
-  prove is_sound_edge(program, evidence, state.at, is_taken)
+  prove is_sound_edge(program, evidence, fit, state.at, is_taken)
   if evidence.known[state.at] is some(known)
       and instruction.successor(state.at, is_taken) is some(to) {
     if state.at != program.end
@@ -99,15 +120,16 @@ proof fn run_is_described(
   program: Program,
   evidence: Evidence,
   delay: Cycles,
+  fit: Fit,
   world: World,
   steps: Int,
 ) {
-  require has_delay(program, evidence, delay)
+  require fits_delay(program, evidence, delay, fit)
   claim is_described(evidence, run(program.code, world, steps))
 
   if steps > 0 {
-    run_is_described(program, evidence, delay, world, steps - 1)
-    step_is_sound(program, evidence, delay, world, run(program.code, world, steps - 1))
+    run_is_described(program, evidence, delay, fit, world, steps - 1)
+    step_is_sound(program, evidence, delay, fit, world, run(program.code, world, steps - 1))
   }
 }
 
@@ -115,27 +137,31 @@ proof fn keeps_time(
   program: Program,
   evidence: Evidence,
   delay: Cycles,
+  fit: Fit,
   world: World,
   started: Int,
   now: Int,
 ) {
-  require has_delay(program, evidence, delay), 0 <= started <= now
+  require fits_delay(program, evidence, delay, fit), 0 <= started <= now
   require run(program.code, world, started).at == program.start
   require every steps in started..now { run(program.code, world, steps).at != program.end }
 
   spec state = run(program.code, world, now)
+  spec taken = state.cycles - run(program.code, world, started).cycles
+  spec allowed = allowed_in_all(program, evidence, route(program, world, started, now))
   claim is_described(evidence, state)
   claim match evidence.stages[state.at] {
-    :timed(left) => state.cycles + cycles_left(left, state.values)
-      == run(program.code, world, started).cycles + delay
+    :timed(left) => allowed + cycles_left(left, state.values) == delay
+      and taken <= allowed
+      and (fit == :at_most or taken == allowed)
     :astray => true
     :untimed => false
   }
 
-  run_is_described(program, evidence, delay, world, now)
+  run_is_described(program, evidence, delay, fit, world, now)
   if now > started {
-    keeps_time(program, evidence, delay, world, started, now - 1)
-    step_is_sound(program, evidence, delay, world, run(program.code, world, now - 1))
+    keeps_time(program, evidence, delay, fit, world, started, now - 1)
+    step_is_sound(program, evidence, delay, fit, world, run(program.code, world, now - 1))
   }
 }
 
@@ -158,7 +184,7 @@ proof fn leaves_within(
   }
 
   if is_on_the_clock(program, evidence, state.at) {
-    step_is_sound(program, evidence, delay, world, state)
+    step_is_sound(program, evidence, delay, :exactly, world, state)
     if limit > 0 {
       leaves_within(program, evidence, delay, world, now + 1, limit - 1)
     }
