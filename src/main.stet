@@ -5,9 +5,22 @@ import ./assembly { Listing }
 import ./balance as balancing
 import ./measure as measuring
 import ./program { Edge }
+import ./promises { always_takes, figure, has_loop_of_unknown_length, is_balanced }
 import ./refusal { Refusal }
 import ./region
 import ./timeline { Spread }
+import ./timing_check { Cycles }
+
+// The only code that's ever written is a balanced form of what was read.
+claim before write_code(_, text) {
+  any read_listing(_) returned listing {
+    not has_loop_of_unknown_length(listing.program)
+      and any delay: Cycles { is_balanced(listing.program, text, delay) }
+  }
+}
+
+claim never uses files except [read_listing, write_code]
+claim never uses Stdout except [measure, write_code, cli.read, cli.report]
 
 // Makes every route from .start to .end take the same number of cycles, in Tick-8 assembly code.
 type Command =
@@ -29,13 +42,15 @@ table Outcome | exit_code: u8 {
   output_lost | 4
 }
 
-type Failure { outcome: Outcome, message: Text }
+type Failure { outcome: Outcome, message: Text } where outcome != :done
 
 fn place_in(file: cli.FileOrDash, line: Size?) -> Text {
   if line is some(index) { "{file.text()}:{index + 1}" } else { file.text() }
 }
 
 fn read_listing(file: cli.FileOrDash) -> Listing {
+  claim never uses files except [files.read]
+
   bytes = io.reader_or_stdin(file.path()).read_all() catch e {
     fail Failure { outcome: :bad_input, message: "{e}" }
   }
@@ -54,6 +69,12 @@ fn refused(file: cli.FileOrDash, listing: Listing, refusal: Refusal) -> Failure 
 
 fn print(text: Str) {
   io.write_stdout(text) catch e { fail Failure { outcome: :output_lost, message: "{e}" } }
+}
+
+fn write_code(out: cli.File?, text: Str) {
+  io.save_or_print(out?.path(), add => add(text)) catch e {
+    fail Failure { outcome: :output_lost, message: "{e}" }
+  }
 }
 
 fn describe_spread(spread: Spread) -> Text {
@@ -82,10 +103,7 @@ fn measure(file: cli.FileOrDash) -> Outcome {
 fn balance(file: cli.FileOrDash, out: cli.File?) -> Outcome {
   listing = read_listing(file)
   balanced = balancing.balance(listing) catch e { fail refused(file, listing, e) }
-  io.save_or_print(out?.path(), add => add(balanced.code.text)) catch e {
-    fail Failure { outcome: :output_lost, message: "{e}" }
-  }
-
+  write_code(out, balanced.code.text)
   io.print_error(
     [
       "before: {describe_spread(balanced.before)}",
@@ -97,8 +115,23 @@ fn balance(file: cli.FileOrDash, out: cli.File?) -> Outcome {
   :done
 }
 
-fn main() -> u8 {
-  command = cli.read<Command>("evenpath") catch e { return cli.report(e) }
+// Returns the exit code.
+fn carry_out(command: Command) -> u8 {
+  // A build can rely on `measure` exiting with 0, and on the delay that it then prints.
+  claim if result == 0 and command is :measure(_) {
+    any read_listing(_) returned listing {
+      any print(line) returned _ {
+        any delay: Cycles {
+          always_takes(listing.program, delay)
+            and line == "every route takes " + figure(delay) + "\n"
+        }
+      }
+    }
+  }
+
+  claim if result == 0 and command is :balance(_, _) { write_code returned _ }
+  claim read_listing.calls.size == 1
+
   outcome = match command {
     :balance(file, options) => balance(file, options.out)
     :measure(file) => measure(file)
@@ -107,4 +140,12 @@ fn main() -> u8 {
   }
 
   outcome.exit_code
+}
+
+fn main() -> u8 {
+  claim carry_out called or cli.read failed _
+  claim every carry_out(_) returned exit_code { result == exit_code }
+
+  command = cli.read<Command>("evenpath") catch e { return cli.report(e) }
+  carry_out(command)
 }

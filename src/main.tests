@@ -60,6 +60,39 @@ test "balance writes the code, and says what it did" with scenarios {
   })
 }
 
+test "a long program is written whole, and each of its delays is reported in full" with scenarios {
+  slow = "mov r1, 0 | mov r2, 0 | b: djnz r1, b | djnz r2, b"
+  text = source(".scratch r1, r2 | .start | jz a | {slow} | .end | a: {"nop | ".repeat(20_000)}ret")
+  result = balancing.balance(assembly.parse(text))
+  (code, delay) = (result.code.text, result.delay.with_commas())
+  expect code.starts_with("; evenpath: every route from .start to .end takes {delay} cycles\n")
+  summary = """
+    before: routes take 3 to 197,125 cycles
+    after:  every route takes {delay} cycles
+    added:  {result.added_bytes} bytes
+
+    """
+  with_tool(() => {
+    write_file("long.s", text)
+    expect run_command("balance long.s") == CommandResult { stdout: code, stderr: summary }
+    expect run_command("balance long.s -o long.s") == CommandResult { stderr: summary }
+    expect read_file("long.s") == code
+    expect run_command("measure long.s")
+      == CommandResult { stdout: "every route takes {delay} cycles\n" }
+  })
+}
+
+test "balance says where a route leaves" with scenarios {
+  with_tool(() => {
+    result = run_command("balance -", input: source("; a | .start | jz a | ret | .end | a: ret"))
+    expect result.exit_code == 0
+    expect result.stderr.lines()[2..] == [
+      "added:  0 bytes",
+      "line 3: a route leaves here and never reaches .end, so it isn't timed",
+    ]
+  })
+}
+
 test "nothing is written for code that's refused" with scenarios {
   with_tool(() => {
     expect run_command("balance polling.s -o even.s").exit_code == 3

@@ -133,9 +133,12 @@ pub spec fn does_the_same(original: Program, padded: Program) -> Bool {
   can_follow(original, padded) and can_follow(padded, original)
 }
 
+pub spec fn figure(delay: Int) -> [u8] {
+  decimal_with_commas(delay) + if delay == 1 { " cycle" } else { " cycles" }
+}
+
 pub spec fn states_delay(text: [u8], delay: Int) -> Bool {
-  figure = decimal_with_commas(delay) + if delay == 1 { " cycle" } else { " cycles" }
-  text.starts_with("; evenpath: every route from .start to .end takes " + figure + "\n")
+  text.starts_with("; evenpath: every route from .start to .end takes " + figure(delay) + "\n")
 }
 
 // All that `balance` promises of the text that it writes.
