@@ -28,6 +28,14 @@ test "labels and marks belong to the next instruction" {
 test "only labels are case-sensitive" {
   expect complaint("MOV R1, 0X1F") == "accepted"
   expect complaint("jz LAST") == "unknown label 'LAST'"
+  expect parse(".start\na: jz A\nA: jz a\n.end\nret").program.code
+      .map(jump => jump.successor(0, true))
+    == [1, 0, none]
+}
+
+test "a number is decimal unless it begins with 0x, and has to fit in a byte" {
+  expect parse_source(each("10", "010", "0xa", "0x00A")) == :constant(10)
+  expect parse_source(each("0x100", "256", "0x", "1f", "0b1", "+1", "")) fails Mistake { .. }
 }
 
 test "what's written reads back the same" (instruction: Instruction) {

@@ -23,6 +23,17 @@ test "only a jump's label changes, and new labels avoid the user's" {
     == ".start | pad1:\tdjnz r1,pad2  ; a | swap r0 | nop | .end | a: ret | pad2: | jmp a"
 }
 
+test "new labels skip all that are taken" {
+  lines = ".start | pad1: pad2: pad4: jz a | swap r0 | jc a | mul r0, r0 | .end | a: ret"
+  expect balanced(lines).code.text.lines().filter(line => line.ends_with(":")).sorted()
+    == ["pad3:", "pad5:"]
+}
+
+test "a comment that looks like the first line is kept anywhere else" {
+  lines = ".start | ; evenpath: every route from .start to .end takes 7 cycles | nop | .end | ret"
+  expect code_of(lines) == lines
+}
+
 test "a wait that's too short for a jump lengthens the delay" {
   result = balanced(".start | jz a | tst r0 | .end | a: ret")
   expect result.before.slowest == 4 and result.delay == 6

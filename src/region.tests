@@ -52,6 +52,23 @@ test "every loop of unknown length is refused" {
   expect refusal_of(".start | mov r1, 2 | jz a | mov r1, 3 | a: djnz r1, a") == (:count_unknown, 3)
 }
 
+test "a loop may read its counter, but nothing in it may write that" {
+  writer = each(
+    "mov r1, 2",
+    "add r1, 0",
+    "swap r1",
+    "xchg r0, r1",
+    "xchg r1, r0",
+    "ld r1, 0",
+    "in r1, 0",
+    "djnz r1, b",
+  )
+  expect refusal_of(".start | mov r1, 2 | a: {writer} | b: djnz r1, a") == (:counter_changed, 1)
+
+  reader = each("mov r0, r1", "cmp r1, 1", "tst r1", "xchg r1, r1", "ld r0, r1", "out 0, r1")
+  expect refusal_of(".start | mov r1, 2 | a: {reader} | djnz r1, a") is none
+}
+
 test "a loop of unknown length can't hide inside a counted one" {
   expect refusal_of(".start | mov r1, 2 | a: jz a | djnz r1, a") == (:loop_not_counted, 1)
   expect refusal_of(".start | mov r1, 2 | a: djnz r1, a | djnz r1, a") == (:counter_changed, 1)

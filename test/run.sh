@@ -22,6 +22,14 @@ printf '.start\njz done\nmul r0, r1\n.end\ndone: ret\n' > uneven.s
 expect_exit 1 "$PROGRAM" measure uneven.s
 expect_text out 'routes take 3 to 11 cycles'
 
+# Output that's lost is never a success.
+if [ -w /dev/full ]; then
+  printf '.start\nnop\n.end\nret\n' > even.s
+  for command in measure balance; do
+    expect_exit 4 sh -c '"$0" "$1" even.s > /dev/full' "$PROGRAM" "$command"
+  done
+fi
+
 expect_exit 2 "$PROGRAM" measure missing
 expect_text err 'no such file or folder'
 
