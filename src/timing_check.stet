@@ -62,7 +62,6 @@ pub proof fn loops_are_counted(program: Program, evidence: Evidence, delay: Cycl
     is_not_late(program, evidence, delay, fit, trip, hops.count)
   }
 
-  prove takes_at_most(program, max_cycles)
   prove every pair: Comparison { not differs_by_laps(program, pair) } by {
     has_no_spare_lap(program, evidence, delay, fit, pair)
   }

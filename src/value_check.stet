@@ -79,6 +79,7 @@ pub proof fn behavior_is_kept(original: Program, padded: Program, evidence: Evid
 
   claim does_the_same(original, padded)
 
+  // One lemma for each direction. Only the second needs the padding to finish.
   does_nothing_new(original, padded, evidence)
   leaves_nothing_out(original, padded, evidence, limit)
 }

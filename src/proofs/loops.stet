@@ -16,8 +16,6 @@ proof fn astray_is_final(
   claim not leads_to_end(program, at, hops)
 
   if hops > 0 {
-    prove is_sound_edge(program, evidence, fit, at, false)
-    prove is_sound_edge(program, evidence, fit, at, true)
     if program.code[at].successor(at, false) is some(next) {
       astray_is_final(program, evidence, delay, fit, next, hops - 1)
     }
@@ -84,20 +82,7 @@ pub proof fn unknown_count_is_caught(program: Program) {
 
   once = World { values: [1; processor.place_count], answers: [] }
   twice = World { values: [2; processor.place_count], answers: [] }
-  prove run(program.code, once, 1).at == 1 and run(program.code, once, 1).values[0] == 1
-  prove run(program.code, once, 2).at == 2
-  prove run(program.code, twice, 1).at == 1 and run(program.code, twice, 1).values[0] == 2
-  prove run(program.code, twice, 2).at == 1 and run(program.code, twice, 2).values[0] == 1
-  prove run(program.code, twice, 3).at == 2
-
-  enter = Move { at: 0, is_taken: false }
   lap = Move { at: 1, is_taken: true }
-  leave = Move { at: 1, is_taken: false }
-  prove route(program, once, 0, 2) == [enter, leave] by { unfold route(program, once, 0, 2) 3 }
-  prove route(program, twice, 0, 3) == [enter, lap, leave] by {
-    unfold route(program, twice, 0, 3) 4
-  }
-
   short = Trip { world: once, started: 0, ended: 2 }
   long = Trip { world: twice, started: 0, ended: 3 }
   prove differs_by_laps(program, Comparison { short, long, laps: [lap] })

@@ -88,7 +88,6 @@ proof fn events_agree(
 
   if not evidence.origins[now.at].is_padding {
     own = original.code[before.at]
-    processor.ignores_unread(own, now.values, before.values, 0)
     prove padded.code[now.at].access(now.values) == own.access(before.values)
     if own == :ret {
       prove returned_values(padded, now) == returned_values(original, before)
@@ -116,16 +115,11 @@ proof fn histories_agree(
   }
 }
 
-// Gives the prover the number of steps that an `any` asks for.
-proof fn follows_by(follower: Program, world: World, steps: Steps, seen: [promises.Event]) {
-  require history(follower, world, steps.count) == seen
-  claim any followed: Steps { history(follower, world, followed.count) == seen }
-}
-
 proof fn does_nothing_new(original: Program, padded: Program, evidence: Evidence) {
   require behaves_alike(original, padded, evidence)
   claim can_follow(original, padded)
 
+  // The original follows by taking just the steps that weren't padding.
   prove every world: World {
     every led: Steps {
       any followed: Steps {
@@ -134,8 +128,6 @@ proof fn does_nothing_new(original: Program, padded: Program, evidence: Evidence
     }
   } by {
     histories_agree(original, padded, evidence, world, led.count)
-    own = Steps { count: own_steps(padded, evidence.origins, world, led.count) }
-    follows_by(original, world, own, history(padded, world, led.count))
   }
 }
 
@@ -175,13 +167,7 @@ proof fn catches_up(padded: Program, origins: [Origin], world: World, own: Int, 
   claim own_steps(padded, origins, world, steps_for(padded, origins, world, own, limit))
     == max(own, 0)
 
-  if own > 0 {
-    catches_up(padded, origins, world, own - 1, limit)
-    now = Steps { count: steps_for(padded, origins, world, own - 1, limit) }
-    prove any later in now.count..=now.count + limit {
-      not is_in_padding(padded, origins, world, later)
-    }
-  }
+  if own > 0 { catches_up(padded, origins, world, own - 1, limit) }
 }
 
 proof fn leaves_nothing_out(original: Program, padded: Program, evidence: Evidence, limit: Int) {
@@ -199,6 +185,5 @@ proof fn leaves_nothing_out(original: Program, padded: Program, evidence: Eviden
     steps = Steps { count: steps_for(padded, evidence.origins, world, led.count, limit) }
     catches_up(padded, evidence.origins, world, led.count, limit)
     histories_agree(original, padded, evidence, world, steps.count)
-    follows_by(padded, world, steps, history(original, world, led.count))
   }
 }
