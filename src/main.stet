@@ -42,7 +42,7 @@ table Outcome | exit_code: u8 {
   output_lost | 4
 }
 
-type Failure { outcome: Outcome, message: Text } where outcome != :done
+type Failure { outcome: Outcome, message: Text } where outcome is not :done | :uneven
 
 fn place_in(file: cli.FileOrDash, line: Size?) -> Text {
   if line is some(index) { "{file.text()}:{index + 1}" } else { file.text() }
@@ -127,6 +127,10 @@ fn carry_out(command: Command) -> u8 {
         }
       }
     }
+  }
+
+  claim if result <= 1 {
+    any read_listing(_) returned listing { not has_loop_of_unknown_length(listing.program) }
   }
 
   claim if result == 0 and command is :balance(_, _) { write_code returned _ }
