@@ -13,12 +13,13 @@
 
 ## Rules that always hold
 1. Every route from the start mark to the end mark takes exactly the reported number of cycles,
-   counting any jumps that were added.
+   counting any jumps that were added. That's the figure on the output's first line too.
 2. Padding never changes a register or a flag that's still in use, and never touches memory or a
    port. My firmware does what it did before.
 3. A region with a loop of unknown length is refused, and no code is written.
 4. Padding takes few bytes, and code that's already balanced gets none.
 5. My own lines, comments and marks are kept, in order. Only a jump's label may change.
+6. `measure` exits with 0 only if every route takes the number of cycles that it prints.
 
 ## Other rules that a user would notice
 - A route of more than 10^14 cycles is refused, and so is padding that doesn't fit in the 64 KiB.
@@ -30,5 +31,6 @@
 - Added instructions end with `; padding`, and added labels are `pad1`, `pad2` and so on, skipping
   any that are taken. Padding that needs a jump of its own goes at the end of the file.
 - Old padding counts as the user's code, and is never removed. An old first line is replaced.
+- A number is decimal, even with a leading 0, unless it begins with `0x`.
 - Labels are case-sensitive, and nothing else is. Output lines end with LF.
 - `-o` may name the input, which is then replaced whole.
