@@ -60,6 +60,26 @@ test "a spare register is found at the far end of a long run" {
   expect balanced(".start | jz a | {quick} | a: {slow} | .end | c: ret").added_bytes <= 7
 }
 
+test "a wait that two routes share is split, if each has a spare register" {
+  one = "one: out 4, r1 | mov r1, 0 | jmp done"
+  two = "two: out 4, r2 | mov r2, 0 | jmp done"
+
+  // One loop on each route takes about 6 bytes for 600 cycles, and 392 for 197,000.
+  (slow, bytes) = each(
+    ("mov r3, 200 | b: djnz r3, b", 12),
+    ("mov r3, 0 | mov r4, 0 | b: djnz r3, b | djnz r4, b", 784),
+  )
+  result = balanced(".start | jz one | jc two | {slow} | .end | done: ret | {one} | {two}")
+  expect result.added_bytes <= bytes
+}
+
+test "spare registers are found beyond many branches" {
+  branches = List.filled_by(60, n => "jc a{n} | nop | a{n}:").join(" | ")
+  quick = "mov r1, 7 | mov r2, 7 | {branches} | jmp c"
+  slow = "mov r1, 0 | mov r2, 0 | b: djnz r1, b | djnz r2, b"
+  expect balanced(".start | jz a | {quick} | a: {slow} | .end | c: ret").added_bytes <= 10
+}
+
 test "a choice costs the same however many others follow it" {
   choice = ".scratch r1 | jz a | mul r0, r0 | inc r0 | jmp b | a: nop | b:"
   many = List.filled_by(200, n => choice.replace(" a", " a{n}").replace(" b", " b{n}")).join(" | ")
