@@ -80,6 +80,11 @@ test "spare registers are found beyond many branches" {
   expect balanced(".start | jz a | {quick} | a: {slow} | .end | c: ret").added_bytes <= 10
 }
 
+test "long waits cost no more than a delay loop on each quick route" (seed: u64) {
+  sample = samples.lopsided(seed)
+  expect balance(assembly.parse(sample.text)).added_bytes <= sample.bytes
+}
+
 test "a choice costs the same however many others follow it" {
   choice = ".scratch r1 | jz a | mul r0, r0 | inc r0 | jmp b | a: nop | b:"
   many = List.filled_by(200, n => choice.replace(" a", " a{n}").replace(" b", " b{n}")).join(" | ")

@@ -84,6 +84,54 @@ fn Author.add_loop(edit self, counter: Int) {
   @lines.push("djnz r{counter}, {head}")
 }
 
+// `bytes` is enough to balance it by hand.
+pub data Lopsided { text: Text, bytes: Int }
+
+// Makes a choice between one slow route and some quick ones. Each quick route has registers to
+// spare at just one place, which may be far from both of its ends.
+pub fn lopsided(seed: u64) -> Lopsided {
+  var author = Author { rng: random.new(seed) }, bytes = 0
+  is_in_loop = author.rng.chance(0.3)
+  author.lines.extend([".start", "mov r7, 2", "again:"])
+  for _ in 0..author.rng.between(1, 2) { bytes += author.add_lopsided_choice() }
+  if is_in_loop { author.lines.push("djnz r7, again") }
+  author.lines.extend([".end", "ret"])
+  Lopsided { text: (author.lines + author.out_of_line).join("\n") + "\n", bytes }
+}
+
+// Returns the bytes that it takes to give each quick route a delay loop of its own.
+fn Author.add_lopsided_choice(edit self) -> Int {
+  (head, done) = (@new_label(), @new_label())
+  laps = 1 << @rng.between(2, 8)
+  var bytes = 0
+  for _ in 0..@rng.between(1, 4) {
+    (quick, spare) = (@new_label(), @rng.between(1, 2))
+    @lines.push("{@pick(["jz", "jnz", "jc", "jnc"])} {quick}")
+    @out_of_line.push("{quick}:")
+    @add_even_branches()
+    first = @rng.below(4)
+    for register in first..first + spare { @out_of_line.push("out 0, r{register}") }
+    for register in first..first + spare { @out_of_line.push("mov r{register}, 0") }
+    @add_even_branches()
+    @out_of_line.push("jmp {done}")
+
+    // A loop takes 5 bytes for each counter, and 2 cycles of its body take a byte. The cycles that
+    // are left over may need a short loop, and a jump.
+    bytes += 5 * spare + laps * 770 / 256.pow(spare) / 2 + 10
+  }
+
+  @lines.extend(["mov r5, 0", "mov r6, {laps % 256}", "{head}: djnz r5, {head}"])
+  @lines.extend(["djnz r6, {head}", "{done}:"])
+  bytes
+}
+
+fn Author.add_even_branches(edit self) {
+  for _ in 0..[0, 0, 1, 3, 70][@rng.below(5)] {
+    next = @new_label()
+    @out_of_line.extend(["jc {next}", "nop", "{next}:"])
+  }
+}
+
 // Writes the same firmware as people might: with comments, blank lines, capitals, tabs, labels in
 // front of other things, and CR LF.
 pub fn restyled(text: Str, seed: u64) -> Text {
