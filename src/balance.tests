@@ -128,6 +128,15 @@ test "a route may take 10^14 cycles, and no more" {
   expect balanced(lasting(100_000_000_000_001)) fails Refusal { reason: :too_slow, .. }
 }
 
+test "even the longest wait is split, if that's where registers are spare" {
+  uses = List.filled_by(6, n => "out 0, r{n}") + List.filled_by(6, n => "mov r{n}, 0")
+  quick = "{uses.join(" | ")} | jmp done"
+  slow = lasting(99_000_000_000_000)
+    .replace(".start", ".start | jz one | jc two")
+    .replace("| ret", "| done: ret")
+  expect balanced("{slow} | one: {quick} | two: {quick}").added_bytes <= 2 * 40
+}
+
 test "the first line gives the delay, however long, in place of an old one" {
   (cycles, figure) = each(
     (1, "1 cycle"),

@@ -131,6 +131,17 @@ fn plan(cycles: Int, means: Means, leeway: Int = body_leeway) -> Plan {
   best
 }
 
+// Returns about what a delay needs. Unlike the true size, it never falls as the delay grows.
+pub fn rough_bytes(cycles: Int, means: Means) -> Int {
+  var body_bytes = cycles / 2, fewest = body_bytes
+  for depth in 1..=means.registers {
+    body_bytes /= 256
+    fewest = min(fewest, depth * loop_bytes + body_bytes)
+  }
+
+  fewest
+}
+
 // Remembers the sizes of long delays, since a search asks for the same ones many times.
 pub type Prices { known: Map<(Int, Means), Int> = Map() }
 

@@ -1,6 +1,7 @@
 // Chooses when each node of a section begins, which decides how long each route waits for it.
 import ./delay { Means, Prices }
 import ./landing
+import ./long_waits
 import ./places { Places }
 import ./program { Program }
 import ./search { Site }
@@ -20,12 +21,21 @@ pub fn choose(nodes: [Node], sites: [Site], edit prices: Prices) -> List<Int> {
   for last in bottlenecks(kept) {
     first = times.size - 1
     began = times[first]
-    for time in search.cheapest_times(piece(kept, first, last), sites, edit prices)[1..] {
+    for time in cheapest_times(piece(kept, first, last), sites, edit prices)[1..] {
       times.push(began + time)
     }
   }
 
   anchors.map(anchor => times[anchor.position] + anchor.cycles)
+}
+
+// `long_waits` goes by rough prices, so its times have to beat the earliest ones at the true
+// prices.
+fn cheapest_times(nodes: [Node], sites: [Site], edit prices: Prices) -> List<Int> {
+  earliest = timeline.slowest(nodes)
+  var starts: List<List<Int>> = [earliest]
+  starts.push_unique(long_waits.relocate(earliest, nodes, sites))
+  search.cheapest_times(starts, nodes, sites, edit prices)
 }
 
 // A node begins `cycles` after the kept node at `position`.

@@ -2,7 +2,7 @@
 //
 // A long wait costs little more than a short one, and routes can share one, so it pays to gather
 // waits together where registers are spare. Costs like that rule out the usual exact methods. This
-// starts with every node as early as it can be, and shifts nodes for as long as that helps.
+// starts from the times that it's given, and shifts nodes for as long as that helps.
 import ./delay { Means, Prices }
 import ./landing { Arrival, Landing }
 import ./timeline { Node }
@@ -10,7 +10,7 @@ import ./timeline { Node }
 // What padding in front of an instruction has to work with.
 pub data Site { means: Means, is_fallen_into: Bool }
 
-// These keep the work in proportion to the program's size. They can cost bytes, but nothing else.
+// These keep the work in proportion to the program's size. `long_waits` sees beyond them.
 const links_per_shift = 200
 const max_rounds = 8
 const waits_per_node = 3
@@ -28,9 +28,21 @@ type Outlet { to: Size, cycles: Int }
 // The nodes that a shift has moved, and the times that they had.
 type Moved = Map<Size, Int>
 
-// Returns each node's time, beginning with 0.
-pub fn cheapest_times(nodes: [Node], sites: [Site], edit prices: Prices) -> List<Int> {
-  var search = Search.new(nodes, sites, edit prices)
+// Searches from each of the `starts`, and returns each node's time in the best, beginning with 0.
+pub fn cheapest_times(
+  starts: [List<Int>],
+  nodes: [Node],
+  sites: [Site],
+  edit prices: Prices,
+) -> List<Int> {
+  found = starts.map(start => search_from(start, nodes, sites, edit prices))
+  best = found.min_by(search => (search.bytes.sum(), search.delay()))
+    else panic("there's at least one start")
+  best.times.map(time => time - best.times[0])
+}
+
+fn search_from(start: [Int], nodes: [Node], sites: [Site], edit prices: Prices) -> Search {
+  var search = Search.new(start, nodes, sites, edit prices)
   for _ in 0..max_rounds {
     if search.bytes.sum() == 0 { break }
     var has_improved = false
@@ -43,10 +55,10 @@ pub fn cheapest_times(nodes: [Node], sites: [Site], edit prices: Prices) -> List
     if not has_improved { break }
   }
 
-  search.times.map(time => time - search.times[0])
+  search
 }
 
-fn Search.new(nodes: [Node], sites: [Site], edit prices: Prices) -> Search {
+fn Search.new(start: [Int], nodes: [Node], sites: [Site], edit prices: Prices) -> Search {
   var outgoing = List.filled(nodes.size, List<Outlet>())
   for to, node in nodes {
     for link in node.links { outgoing[link.from].push(Outlet { to, cycles: link.cycles }) }
@@ -54,7 +66,8 @@ fn Search.new(nodes: [Node], sites: [Site], edit prices: Prices) -> Search {
 
   var search = Search { nodes, sites, outgoing, times: [], bytes: [] }
   for position, node in nodes {
-    search.times.push(node.links.map(link => search.times[link.from] + link.cycles).max() else 0)
+    ready = node.links.map(link => search.times[link.from] + link.cycles).max() else 0
+    search.times.push(max(ready, start[position]))
 
     // Every wait is long enough for a jump after three of these.
     while search.price(position, edit prices) is none { search.times[position] += 1 }

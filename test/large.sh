@@ -23,7 +23,12 @@ program slow_tangle 'for (i = 0; i < 1500; i++)
     int(rand() * 99 + 1) "\nb" i ": djnz r1, b" i "\ndjnz r2, b" i
   for (; i < 1510; i++) print "a" i ":"'
 
-for name in straight choices fan_in tangle nested loops slow_tangle; do
+# Its long wait only fits if it moves back past 12,000 branches, to where r6 and r7 are spare.
+program far_spare 'print "jz slow\nmov r6, 0\nmov r7, 0"
+  for (i = 0; i < 12000; i++) print "jc a" i "\nnop\na" i ":"
+  print "jmp last\nslow: mov r6, 0\nmov r7, 0\nb: nop\ndjnz r6, b\ndjnz r7, b\nlast: out r6, r7"'
+
+for name in straight choices fan_in tangle nested loops slow_tangle far_spare; do
   "$PROGRAM" balance "$name.s" -o even.s 2> summary || { cat summary; exit 1; }
   delay=$("$PROGRAM" measure even.s)
   grep -qxF "after:  $delay" summary || { echo "$name: $delay, but: $(cat summary)"; exit 1; }
