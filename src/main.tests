@@ -110,6 +110,19 @@ test "a loop of unknown length is refused, by its line" with scenarios {
   })
 }
 
+test "a short route isn't called too long for a lap that it never takes" with scenarios {
+  // Each count is 1, so this takes 28 cycles. On a second lap, the inner counts would all be 256.
+  loads = List.filled_by(7, n => "mov r{n}, 1").join(" | ")
+  jumps = List.filled_by(7, n => "djnz r{n}, a").join(" | ")
+  with_tool(() => {
+    expect run_command("measure -", input: source(".start | {loads} | a: {jumps} | .end | ret"))
+      == CommandResult {
+        exit_code: 3,
+        stderr: "evenpath: -:15: another lap of this loop would take more than 100,000,000,000,000 cycles\n",
+      }
+  })
+}
+
 test "input that can't be read gives 2" with scenarios {
   with_tool(() => {
     write_file("binary", [u8(255)])
