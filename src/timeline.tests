@@ -36,3 +36,29 @@ test "a route that's too long to count is refused" {
 
   expect spread_of(lines) fails Refusal { reason: :too_slow, .. }
 }
+
+// Returns the cycles of loops that share a head and have no body, given their counts from the
+// innermost outward. It also returns those of a repeat of the outermost, which is the longest lap.
+fn countdown_cycles(counts: [u8]) -> (i128, i128) {
+  var route = i128(0), lap = i128(3), longest_lap = lap
+  for count in counts {
+    route += 4 + lap * i128(count -% 1)
+    longest_lap = lap
+    lap = 256 * lap + 2
+  }
+
+  (route, longest_lap)
+}
+
+test "a refusal for length blames a route or a lap that really is too long" (inner: [u8; 7]) {
+  counts = inner[..each(0..=7)] + [each(u8(0), 1, 2)]
+  loads = List.filled_by(counts.size, n => "mov r{n}, {counts[n]}").join(" | ")
+  jumps = List.filled_by(counts.size, n => "djnz r{n}, a").join(" | ")
+  (route, longest_lap) = countdown_cycles(counts)
+  (quickest, slowest) = spread_of("{loads} | a: {jumps}") catch Refusal(refusal) {
+    expect (if refusal.reason == :too_slow { route } else { longest_lap }) > 100_000_000_000_000
+    return
+  }
+
+  expect quickest == route and slowest == route
+}
