@@ -22,7 +22,9 @@
 6. `measure` exits with 0 only if every route takes the number of cycles that it prints.
 
 ## Other rules that a user would notice
-- A route of more than 10^14 cycles is refused, and so is padding that doesn't fit in the 64 KiB.
+- A route of more than 10^14 cycles is refused, and so is a loop whose second lap would take that
+  long, even if its count is 1.
+- Code is refused if the padding that was found doesn't fit in the 64 KiB.
 - A loop's count may be loaded before the start mark, and 0 means 256. Every way into the loop has
   to bring the same count, apart from the jump back of an outer loop that has the same head.
 - The marks have to be on different instructions, and the start mark can't be inside a loop that

@@ -10,6 +10,7 @@ pub table Reason    | message: Str {
   counter_changed   | "loop of unknown length: this changes its counter"
   count_unknown     | "loop of unknown length: its counter doesn't start as one constant from a mov"
   too_slow          | "a route takes more than 100,000,000,000,000 cycles"
+  lap_too_slow      | "another lap of this loop would take more than 100,000,000,000,000 cycles"
   no_room           | "the padding doesn't fit in 64 KiB, and needs most room here (.scratch may help)"
 }
 

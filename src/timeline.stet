@@ -32,12 +32,13 @@ pub fn build(program: Program, region: Region, schedule: fn([Node]) -> List<Int>
   for counted in region.loops {
     timeline.add_section(program, region, counted.members, edit leaders, schedule)
     lap = timeline.times[counted.closing.from] + timeline.cycles(program, counted.closing)
-    check_length(program, lap)
+    if lap > max_cycles {
+      fail Refusal { reason: :lap_too_slow, at: counted.closing.from }
+    }
+
     timeline.laps.push(lap)
     for entry in counted.entries {
-      edit repeated = timeline.repeat_cycles.get_or_insert(entry.edge, 0)
-      repeated += lap * entry.repeats
-      check_length(program, repeated)
+      timeline.repeat_cycles.get_or_insert(entry.edge, 0) += lap * entry.repeats
     }
   }
 
@@ -61,7 +62,9 @@ fn Timeline.add_section(
     if not nodes.is_empty() {
       links = region.incoming[at].map(edge => {
         from = positions.get(leaders[edge.from]) else panic("a section has one way in")
-        Link { from, cycles: @times[edge.from] + @cycles(program, edge), edge }
+        cycles = @times[edge.from] + @cycles(program, edge)
+        check_length(program, cycles)
+        Link { from, cycles, edge }
       })
     }
 
@@ -77,6 +80,7 @@ fn Timeline.add_section(
   }
 }
 
+// `cycles` has to be part of a route. A loop's repeat isn't, if its count is 1.
 fn check_length(program: Program, cycles: Int) {
   if cycles > max_cycles { fail Refusal { reason: :too_slow, at: program.start } }
 }
