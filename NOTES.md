@@ -2,14 +2,23 @@
 
 ## Open questions
 - **Which loops have a known length?** SPEC.md doesn't say. Here it's one that `djnz` closes, on a
-  register that `mov` gave a constant. Any other is refused, even if a person could count its laps.
+  register that `mov` gave a constant. Any other is refused, even if a person could count its laps,
+  as with `dec r1` and `jnz`, or a count that's copied from another register.
 - **What about a route that never gets to the end mark,** as when a false pulse leads to `ret`? It
-  isn't between the marks, so it's allowed, left untimed and reported. A route that comes back to
-  the start mark is a loop, and is refused.
+  isn't between the marks, so it's allowed, left untimed and reported. The exit code is 0 even if
+  that route can spin forever. Should it be refused?
+- **May a false pulse go back to wait for the next one?** A route that comes back to the start mark
+  counts as a loop, so such firmware is refused. The clock could restart there instead.
 - **Do the marked instructions count?** The delay runs from when the start instruction begins to
   when the end instruction begins, so only the first does.
 - **Fewer bytes or a shorter delay?** Fewer bytes, since SPEC.md asks only for those. The delay can
-  be a little longer than the slowest route was.
+  be longer than the slowest route was, and a loop multiplies the difference: 200 laps of `jz` over
+  a `tst` go from 1,401 cycles to 1,801. Should there be a limit?
+- **Should an out-of-date delay in a comment be caught?** Only the first line is replaced, so an old
+  one that a header has pushed down keeps its figure. `measure` doesn't compare its answer with the
+  first line either.
+- **Is a CR with no LF the end of a line?** Here it isn't, so an instruction that follows one in a
+  comment is part of the comment, though some editors show it on its own line. It could be refused.
 
 ## Rules that always hold
 1. Every route from the start mark to the end mark takes exactly the reported number of cycles,
