@@ -135,3 +135,48 @@ test "input that can't be read gives 2" with scenarios {
     expect run_command("").exit_code == 2
   })
 }
+
+const goes_back = "a route leaves here and can go back to .start, so it isn't timed"
+const wait = "wait: in r0, 0 | tst r0 | jz wait"
+const stamp = "stamp: in r0, 3 | out 4, r0 | jmp wait"
+
+test "a false pulse may go back to wait" with scenarios {
+  region = "in r0, 0 | tst r0 | jz wait | in r1, 1 | shr r1 | jc fix | inc r3 | jmp stamp"
+  text = source(".scratch z, c | {wait} | .start | {region} | fix: in r2, 2 | .end | {stamp}")
+  with_tool(() => {
+    write_file("pulse.s", text)
+    result = run_command("balance pulse.s -o even.s")
+    expect result.exit_code == 0 and result.stdout == ""
+    expect result.stderr.lines()[3..] == ["line 8: {goes_back}"]
+    expect run_command("measure even.s")
+      == CommandResult { stdout: "every route takes 20 cycles\nline 9: {goes_back}\n" }
+  })
+}
+
+test "a false pulse may leave a counted loop, and each way out has its own note" with scenarios {
+  check = "mov r1, 4 | check: in r0, 0 | tst r0 | jz noise | djnz r1, check"
+  region = "{check} | in r0, 1 | shr r0 | jc fault"
+  text = "{wait} | .start | {region} | .end | {stamp} | noise: inc r2 | jmp wait | fault: ret"
+  printed = """
+    every route takes 52 cycles
+    line 8: a route leaves here and can go back to .start, so it isn't timed
+    line 12: a route leaves here and never reaches .end, so it isn't timed
+
+    """
+  with_tool(() => {
+    expect run_command("measure -", input: source(text)) == CommandResult { stdout: printed }
+  })
+}
+
+test "polling that isn't the wait is refused" with scenarios {
+  lines = each(
+    "{wait} | .start | poll: in r0, 1 | tst r0 | jnz stamp | jmp poll",
+    "wait: in r0, 1 | shr r0 | jc stamp | in r0, 0 | tst r0 | jz wait | .start | in r0, 0 | tst r0 | jz wait",
+  )
+  command = each("balance -", "measure -")
+  with_tool(() => {
+    result = run_command(command, input: source("{lines} | .end | {stamp}"))
+    expect result.exit_code == 3 and result.stdout == ""
+    expect result.stderr.contains("loop of unknown length")
+  })
+}
