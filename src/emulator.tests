@@ -122,19 +122,23 @@ pub fn Machine.step(edit self, routine: Routine, answer: Int) {
   }
 }
 
-// What the world sees of a run, and the cycles from each start mark to the next end mark.
+// What the world sees of a run, and the cycles to each end mark from the latest start mark.
 pub data Run { accesses: List<Text> = [], returned: List<Int> = [], delays: List<Int> = [] }
 
-// Runs until ret, or until the end mark has been passed five times. Each load gets a random byte.
+// Runs until ret, the fifth end mark or the twentieth pulse. Each load gets a random byte.
 pub fn run(routine: Routine, seed: u64) -> Run {
   var rng = random.new(seed), machine = Machine { values: Map() }
   for name in place_names {
     machine.values[name] = rng.below(2) * if name is "z" | "c" { 1 } else { rng.below(256) }
   }
 
-  var seen = Run {}, started = 0
-  while seen.delays.size < 5 {
-    if machine.at == routine.start { started = machine.cycles }
+  var seen = Run {}, started = 0, pulses = 0
+  while seen.delays.size < 5 and pulses < 20 {
+    if machine.at == routine.start {
+      started = machine.cycles
+      pulses += 1
+    }
+
     if machine.at == routine.end { seen.delays.push(machine.cycles - started) }
     name = routine.statements[machine.at].name[..]
     if name == "ret" {

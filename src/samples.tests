@@ -1,20 +1,29 @@
 // Makes random firmware that has a constant delay to be found: branches in any shape, counted
-// loops, blocks out of line, and routes that give up.
+// loops, blocks out of line, and routes that give up or go back to wait.
 import random { Rng }
 
-type Author { rng: Rng, lines: List<Text> = [], out_of_line: List<Text> = [], labels: Int = 0 }
+type Author {
+  rng: Rng,
+  has_false_pulses: Bool = false,
+  lines: List<Text> = [],
+  out_of_line: List<Text> = [],
+  labels: Int = 0,
+}
 
 // The instructions compute in r0 to r4, and loops count in the rest.
 const first_counter = 5
 
-// The region's outermost block has `size` statements.
+// The region's outermost block has `size` statements. An odd seed allows false pulses.
 pub fn firmware(seed: u64, size: Int) -> Text {
-  var author = Author { rng: random.new(seed) }
+  var author = Author { rng: random.new(seed), has_false_pulses: seed % 2 == 1 }
   for place in ["r0", "r1", "r2", "r3", "r4", "r5", "r6", "r7", "z", "c"] {
     if author.rng.chance(0.5) { author.lines.push(".scratch {place}") }
   }
 
-  author.lines.extend(["wait: in r0, 0", "tst r0", "jz wait", ".start", "in r1, 1"])
+  // The wait may read what a false pulse left behind.
+  author.lines.push("wait:")
+  if author.has_false_pulses { author.add_plain() }
+  author.lines.extend(["in r0, 0", "tst r0", "jz wait", ".start", "in r1, 1"])
   author.add_block(size, first_counter)
   author.lines.extend([".end", "in r2, 2"])
   for _ in 0..author.rng.below(4) { author.add_plain() }
@@ -68,11 +77,24 @@ fn Author.add_block(edit self, size: Int, counter: Int) {
         @out_of_line.extend(["{detour}: mul r3, r4", way_back])
       }
       5 if counter < 8 => @add_loop(counter)
+      6 if @has_false_pulses => @add_false_pulse()
       else => @add_plain()
     }
   }
 
   @lines.push("{labels[size]}:")
+}
+
+// It goes back to wait directly, or through code that reports a register and may poll a port.
+fn Author.add_false_pulse(edit self) {
+  if @rng.chance(0.5) { @lines.extend(["in r0, 0", "tst r0"]) }
+  target = if @rng.chance(0.5) { "wait" } else { @new_label() }
+  @lines.push("{@pick(["jz", "jnz", "jc", "jnc"])} {target}")
+  if target == "wait" { return }
+
+  @out_of_line.push("{target}: out 5, r{@rng.below(8)}")
+  if @rng.chance(0.3) { @out_of_line.extend(["in r0, 0", "tst r0", "jnz {target}"]) }
+  @out_of_line.push("jmp wait")
 }
 
 fn Author.add_loop(edit self, counter: Int) {
