@@ -7,8 +7,6 @@
 - **What about a route that never gets to the end mark,** as when a false pulse leads to `ret`? It
   isn't between the marks, so it's allowed, left untimed and reported. The exit code is 0 even if
   that route can spin forever. Should it be refused?
-- **May a false pulse go back to wait for the next one?** A route that comes back to the start mark
-  counts as a loop, so such firmware is refused. The clock could restart there instead.
 - **Do the marked instructions count?** The delay runs from when the start instruction begins to
   when the end instruction begins, so only the first does.
 - **Fewer bytes or a shorter delay?** Fewer bytes, since SPEC.md asks only for those. The delay can
@@ -21,11 +19,12 @@
   comment is part of the comment, though some editors show it on its own line. It could be refused.
 
 ## Rules that always hold
-1. Every route from the start mark to the end mark takes exactly the reported number of cycles,
-   counting any jumps that were added. That's the figure on the output's first line too.
-2. Padding never changes a register or a flag that's still in use, and never touches memory or a
-   port. My firmware does what it did before.
-3. A region with a loop of unknown length is refused, and no code is written.
+1. Every route from the latest start mark to the end mark takes exactly the reported number of
+   cycles, counting any jumps that were added, however many false pulses came first. That's the
+   figure on the output's first line too.
+2. Padding never changes a register or a flag that's still in use, even if only by a false pulse or
+   a later one, and never touches memory or a port. My firmware does what it did before.
+3. Code with a loop of unknown length on a timed route is refused, and no code is written.
 4. Padding takes few bytes, and code that's already balanced gets none.
 5. My own lines, comments and marks are kept, in order. Only a jump's label may change.
 6. `measure` exits with 0 only if every route takes the number of cycles that it prints.
@@ -35,9 +34,10 @@
   long, even if its count is 1.
 - Code is refused if the padding that was found doesn't fit in the 64 KiB.
 - A loop's count may be loaded before the start mark, and 0 means 256. Every way into the loop has
-  to bring the same count, apart from the jump back of an outer loop that has the same head.
+  to bring the same count, apart from the jump back of an outer loop that has the same head. So if a
+  false pulse can leave from inside the loop, the count has to be loaded again on its way back.
 - The marks have to be on different instructions, and the start mark can't be inside a loop that
-  comes back to it before the end mark, even a counted one.
+  comes back to it without passing the wait or the end mark, even a counted one.
 - Code outside the marks that jumps into the region runs the padding that it meets there.
 - Added instructions end with `; padding`, and added labels are `pad1`, `pad2` and so on, skipping
   any that are taken. Padding that needs a jump of its own goes at the end of the file.

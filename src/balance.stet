@@ -6,10 +6,10 @@ import ./liveness
 import ./measure { measure }
 import ./places { Places }
 import ./processor { code_space }
-import ./program { Edge, Program }
+import ./program { Program }
 import ./promises { has_loop_of_unknown_length, is_balanced }
 import ./refusal { Refusal }
-import ./region { Region }
+import ./region { Exit, Region }
 import ./rewrite { Patch, Rewritten }
 import ./schedule
 import ./timeline { Spread, Timeline }
@@ -21,7 +21,7 @@ pub data Balanced {
   delay: Cycles,
   added_bytes: Int,
   before: Spread,
-  exits: List<Edge>,
+  exits: List<Exit>,
 }
 
 pub fn balance(listing: Listing) -> Balanced {

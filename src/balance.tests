@@ -189,6 +189,16 @@ test "padding spares a flag that's read later, when all else is free" {
   check_runs(source("{before} | .start | {choice} | .end | {use} | out 0, r2 | b: ret"))
 }
 
+test "padding spares what only a false pulse, or the pulse after it, reads" {
+  use = "out 5, r1 | mov r1, 0 | jc c | out 6, r0 | c:"
+  (noise, wait, next) = each((use, "nop", "nop"), ("nop", use, "nop"), ("nop", "nop", use))
+  choice = "jz a | {"swap r3 | ".repeat(each(1..8))}a: in r0, 0 | tst r0 | jz b"
+  region = "in r0, 0 | {next} | in r1, 1 | shr r1 | {choice}"
+  check_runs(
+    source(".scratch r1, z, c | w: {wait} | .start | {region} | .end | ret | b: {noise} | jmp w")
+  )
+}
+
 test "the added bytes are those that were reported" (seed: u64, size: BlockSize) {
   listing = assembly.parse(samples.firmware(seed, size))
   result = balance(listing)

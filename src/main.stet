@@ -4,10 +4,9 @@ import system
 import ./assembly { Listing }
 import ./balance as balancing
 import ./measure as measuring
-import ./program { Edge }
 import ./promises { always_takes, figure, has_loop_of_unknown_length, is_balanced }
 import ./refusal { Refusal }
-import ./region
+import ./region { Exit }
 import ./timeline { Spread }
 import ./timing_check { Cycles }
 
@@ -85,9 +84,10 @@ fn describe_spread(spread: Spread) -> Text {
   "routes take {spread.quickest.with_commas()} to {spread.slowest.with_commas()} cycles"
 }
 
-fn describe_exits(listing: Listing, exits: [Edge]) -> List<Text> {
-  exits.map(edge => {
-    "line {listing.line_of[edge.from] + 1}: a route leaves here and never reaches .end, so it isn't timed"
+fn describe_exits(listing: Listing, exits: [Exit]) -> List<Text> {
+  exits.map(exit => {
+    fate = if exit.can_go_back { "can go back to .start" } else { "never reaches .end" }
+    "line {listing.line_of[exit.edge.from] + 1}: a route leaves here and {fate}, so it isn't timed"
   })
 }
 

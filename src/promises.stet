@@ -10,12 +10,44 @@ pub spec data Steps { count: Int }
 // The part of a run between two of its steps.
 pub spec data Trip { world: World, started: Int, ended: Int }
 
-// Returns true if the trip begins at the start mark, and goes no further than the next end mark.
+// Returns true if `goal` is within `hops` instructions, when any branch may go either way, and the
+// start mark isn't one of them.
+pub spec fn bypasses_start(program: Program, at: Int, goal: Int, hops: Int) -> Bool {
+  decreases hops
+
+  if at == program.start { return false }
+  if at == goal { return true }
+  if hops <= 0 or not 0 <= at < min(program.code.size, code_space) { return false }
+  (program.code[at].successor(at, false) is some(next)
+      and bypasses_start(program, next, goal, hops - 1))
+    or (program.code[at].successor(at, true) is some(to)
+      and bypasses_start(program, to, goal, hops - 1))
+}
+
+// Returns true if the instruction can run before the start mark first does, and has no way to the
+// end mark except through it.
+pub spec fn is_in_wait(program: Program, at: Int) -> Bool {
+  (any hops: Steps { bypasses_start(program, 0, at, hops.count) })
+    and every hops: Steps { not bypasses_start(program, at, program.end, hops.count) }
+}
+
+// Returns true if this move begins a new pulse. Any other way back to the start mark is a loop.
+pub spec fn restarts(program: Program, from: Int, to: Int) -> Bool {
+  to == program.start and is_in_wait(program, from)
+}
+
+// Returns true if the trip begins at the start mark, goes no further than the next end mark, and
+// stops short of the next pulse.
 pub spec fn is_timed(program: Program, trip: Trip) -> Bool {
   0 <= trip.started <= trip.ended
     and run(program.code, trip.world, trip.started).at == program.start
     and every steps in trip.started..trip.ended {
       run(program.code, trip.world, steps).at != program.end
+        and not restarts(
+          program,
+          run(program.code, trip.world, steps).at,
+          run(program.code, trip.world, steps + 1).at,
+        )
     }
 }
 
@@ -35,11 +67,27 @@ pub spec fn always_takes(program: Program, delay: Int) -> Bool {
   }
 }
 
-// Returns true if the end mark is within `hops` instructions, when any branch may go either way.
+// However the wait is defined, that covers each time that a run gets from its latest start mark to
+// the end mark, whatever came before.
+pub proof fn counts_from_latest_start(program: Program, delay: Int, trip: Trip) {
+  require always_takes(program, delay), 0 <= trip.started <= trip.ended
+  require run(program.code, trip.world, trip.started).at == program.start
+  require run(program.code, trip.world, trip.ended).at == program.end
+  require every steps in trip.started..trip.ended {
+    run(program.code, trip.world, steps).at != program.end
+      and run(program.code, trip.world, steps + 1).at != program.start
+  }
+
+  claim duration(program, trip) == delay
+}
+
+// Returns true if the end mark is within `hops` instructions, when any branch may go either way,
+// and none of them is in the wait.
 pub spec fn leads_to_end(program: Program, at: Int, hops: Int) -> Bool {
   decreases hops
 
   if at == program.end { return true }
+  if is_in_wait(program, at) { return false }
   if hops <= 0 or not 0 <= at < min(program.code.size, code_space) { return false }
   (program.code[at].successor(at, false) is some(next) and leads_to_end(program, next, hops - 1))
     or (program.code[at].successor(at, true) is some(to) and leads_to_end(program, to, hops - 1))

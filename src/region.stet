@@ -12,9 +12,12 @@ pub data Region {
   order: List<Size>,
   incoming: List<List<Edge>>,  // For each instruction. The jumps that close loops are left out.
   loops: List<Loop>,           // A loop comes before any that's around it.
-  exits: List<Edge>,           // The edges after which the end can't be reached.
-  leads_to_end: List<Bool>,    // For each instruction, in the region or not.
+  exits: List<Exit>,           // In the order of the code.
+  leads_to_end: List<Bool>,    // For each instruction. A way through the wait doesn't count.
 }
+
+// An edge after which the end can't be reached, unless it's by going back to wait for the start.
+pub data Exit { edge: Edge, can_go_back: Bool }
 
 pub data Loop {
   members: List<Size>,  // In the region's order, so the head is first and the `djnz` is last.
@@ -32,8 +35,11 @@ pub fn find(program: Program) -> Region {
     fail Refusal { reason: :start_unreachable, at: program.start }
   }
 
-  // The clock stops at the end mark, so no route goes on from there.
-  edges = program.edges().filter(edge => edge.from != program.end)
+  // The clock stops at the end mark and in the wait, so no route goes on from those.
+  all_edges = program.edges()
+  until_start = graph_of(program, all_edges.filter(edge => edge.from != program.start))
+  is_in_wait = find_wait(program, until_start)
+  edges = all_edges.filter(edge => edge.from != program.end and not is_in_wait[edge.from])
   whole = graph_of(program, edges)
   follows_start = whole.reached([program.start])
   leads_to_end = whole.reversed().reached([program.end])
@@ -42,9 +48,12 @@ pub fn find(program: Program) -> Region {
   }
 
   timed = edges.filter(edge => follows_start[edge.from] and leads_to_end[edge.to])
-  exits = edges.filter(edge => {
-    follows_start[edge.from] and leads_to_end[edge.from] and not leads_to_end[edge.to]
-  })
+  leads_to_start = until_start.reversed().reached([program.start])
+  exits = edges
+    .filter(
+      edge => follows_start[edge.from] and leads_to_end[edge.from] and not leads_to_end[edge.to]
+    )
+    .map(edge => Exit { edge, can_go_back: leads_to_start[edge.to] })
 
   var finder = LoopFinder {
     program,
@@ -76,6 +85,16 @@ pub fn find(program: Program) -> Region {
     exits,
     leads_to_end,
   }
+}
+
+// The wait is what can run before the start first does, and has no other way to the end.
+// `until_start` has every edge but those that leave the start.
+fn find_wait(program: Program, until_start: Graph) -> List<Bool> {
+  runs_first = until_start.reached([0])
+  has_other_way = until_start.reversed().reached([program.end])
+  List.filled_by(program.code.size, at => {
+    at != program.start and runs_first[at] and not has_other_way[at]
+  })
 }
 
 fn graph_of(program: Program, edges: [Edge]) -> Graph {

@@ -4,7 +4,7 @@
 // The evidence gives a formula, for each timed instruction, for the cycles that are left until the
 // end mark. If each edge lowers that by just what it takes, then so does every route. If each
 // lowers it by a fixed amount that may be more, then no route has room for one more lap.
-part proofs/timing, proofs/loops
+part proofs/timing, proofs/loops, proofs/wait
 
 import ./constants { Known }
 import ./execution { State, World, run, step }
@@ -12,7 +12,7 @@ import ./processor { Instruction, Register, Values, code_space, register_count }
 import ./program { Program }
 import ./promises { Comparison, Move, Steps, Trip, always_takes, differs_by_laps, duration }
 import ./promises { has_loop_of_unknown_length, is_timed, joins_the_marks, leads_to_end, route }
-import ./promises { takes_at_most }
+import ./promises { bypasses_start, is_in_wait, restarts, takes_at_most }
 import ./timeline { max_cycles }
 
 pub type Cycles = Int where 0 <= it <= max_cycles
@@ -22,16 +22,20 @@ pub data Remaining { base: Cycles, laps: [Cycles; register_count] }
 
 pub type Stage =
   | timed(Remaining)
-  | astray  // The end can't be reached from here.
+  | astray  // The end can't be reached from here, except by way of the wait.
   | untimed
 
-pub data Evidence { known: List<Known?>, stages: List<Stage> }
+// Shows that an instruction can run before the start first does: it can follow `from`, and so be
+// `hops` from the first instruction.
+pub data LeadIn { from: Size, hops: Size }
+
+pub data Evidence { known: List<Known?>, stages: List<Stage>, lead_ins: List<LeadIn?> }
 
 // How the cycles that an edge takes have to compare with those that the evidence allows it.
 pub type Fit = exactly | at_most
 
-// If the check passes, then every run that gets from the start mark to the end mark takes `delay`
-// cycles to do so, whatever its registers began with and whatever it reads.
+// If the check passes, then every run gets to the end mark `delay` cycles after the latest start
+// mark, whatever its registers began with and whatever it reads.
 pub proof fn delay_is_exact(program: Program, evidence: Evidence, delay: Cycles) {
   require has_delay(program, evidence, delay)
 
@@ -99,12 +103,14 @@ pub fn has_delay(program: Program, evidence: Evidence, delay: Cycles) -> Bool {
 pub fn fits_delay(program: Program, evidence: Evidence, delay: Cycles, fit: Fit) -> Bool {
   size = program.code.size
   if evidence.known.size != size or evidence.stages.size != size { return false }
+  if evidence.lead_ins.size != size { return false }
   if size > code_space or program.start >= size or program.end >= size { return false }
 
   evidence.known[0] is some(known)
     and known.all(value => value is none)
     and is_fixed(evidence.stages[program.start], delay)
     and is_fixed(evidence.stages[program.end], 0)
+    and (every at in 0..size { is_sound_lead_in(program, evidence.lead_ins, at) })
     and every at in 0..size {
       is_sound_edge(program, evidence, fit, at, false)
         and is_sound_edge(program, evidence, fit, at, true)
@@ -113,6 +119,18 @@ pub fn fits_delay(program: Program, evidence: Evidence, delay: Cycles, fit: Fit)
 
 fn is_fixed(stage: Stage, cycles: Cycles) -> Bool {
   stage is :timed(left) and left.base == cycles and left.laps.all(lap => lap == 0)
+}
+
+fn is_sound_lead_in(program: Program, lead_ins: [LeadIn?], at: Size) -> Bool {
+  require at < program.code.size, lead_ins.size == program.code.size
+
+  LeadIn { from, hops } = lead_ins[at] else return true
+  if at == program.start { return false }
+  if hops == 0 { return at == 0 }
+  some(some(earlier)) = lead_ins.get(from) else return false
+  earlier.hops == hops - 1
+    and (program.code[from].successor(from, false) == at
+      or program.code[from].successor(from, true) == at)
 }
 
 fn is_sound_edge(
@@ -124,6 +142,7 @@ fn is_sound_edge(
 ) -> Bool {
   require from < program.code.size
   require evidence.known.size == program.code.size, evidence.stages.size == program.code.size
+  require evidence.lead_ins.size == program.code.size
 
   instruction = program.code[from]
   to = instruction.successor(from, is_taken)
@@ -141,6 +160,7 @@ fn is_sound_edge(
 
   match (evidence.stages[from], evidence.stages[to]) {
     (:untimed, _) | (_, :astray) => true
+    (:astray, _) => to == program.start and evidence.lead_ins[from] is not none
     (:timed(_), _) if from == program.end => true
     (:timed(left), :timed(next)) => {
       allowed = allowance(instruction, is_taken, before, left, next) else return false

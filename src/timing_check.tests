@@ -64,3 +64,20 @@ test "a loop of unknown length doesn't fit, however much time it's allowed" {
   evidence = Evidence { ..evidence_for(roomy), known: constants.find(program) }
   expect fits_delay(program, evidence, 2401, :at_most) == is_counted
 }
+
+test "only the wait may lead back to the start" {
+  waiting = program_of("nop | a: nop | .start | b: jz a | .end | ret")
+  var evidence = evidence_for(waiting)
+  expect has_delay(waiting, evidence, 2)
+
+  // Here `a` can't run before the start does, whatever the evidence says.
+  polling = program_of("jmp b | a: nop | .start | b: jz a | .end | ret")
+  evidence.lead_ins[1] = each(
+    none,
+    LeadIn { from: 0, hops: 0 },
+    LeadIn { from: 0, hops: 1 },
+    LeadIn { from: 2, hops: 2 },
+  )
+  evidence.lead_ins[2] = each(none, LeadIn { from: 0, hops: 1 })
+  expect not has_delay(polling, evidence, 2)
+}

@@ -9,7 +9,7 @@ import ./promises { Steps, is_balanced, states_delay }
 import ./region { Region }
 import ./rewrite { Rewritten }
 import ./timeline
-import ./timing_check { Cycles, Evidence, Remaining, Stage, step_limit }
+import ./timing_check { Cycles, Evidence, LeadIn, Remaining, Stage, step_limit }
 import ./value_check { is_in_padding }
 
 pub fn passes(original: Program, code: Rewritten, delay: Cycles) -> Bool {
@@ -80,5 +80,19 @@ pub fn timing_evidence(program: Program, found: Region) -> Evidence {
     }
   }
 
-  Evidence { known: constants.find(program), stages }
+  Evidence { known: constants.find(program), stages, lead_ins: lead_ins(program) }
+}
+
+fn lead_ins(program: Program) -> List<LeadIn?> {
+  var found: List<LeadIn?> = List.filled(program.code.size, none)
+  var pending: List<(Size, LeadIn)> = [(0, LeadIn { from: 0, hops: 0 })]
+  while pending.pop() is some((at, lead_in)) {
+    if at == program.start or found[at] is not none { continue }
+    found[at] = lead_in
+    for edge in program.edges_from(at) {
+      pending.push((edge.to, LeadIn { from: at, hops: lead_in.hops + 1 }))
+    }
+  }
+
+  found
 }

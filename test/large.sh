@@ -28,8 +28,14 @@ program far_spare 'print "jz slow\nmov r6, 0\nmov r7, 0"
   for (i = 0; i < 12000; i++) print "jc a" i "\nnop\na" i ":"
   print "jmp last\nslow: mov r6, 0\nmov r7, 0\nb: nop\ndjnz r6, b\ndjnz r7, b\nlast: out r6, r7"'
 
-for name in straight choices fan_in tangle nested loops slow_tangle far_spare; do
+# It has a long wait, and 4,000 ways back to it.
+awk 'BEGIN { for (i = 0; i < 4500; i++) print "w" i ": jz w" i; print ".start"
+  for (i = 0; i < 4000; i++) print "jc w" i "\njz a" i "\ninc r0\ninc r0\na" i ":"
+  print ".end\njmp w0" }' > noisy.s
+
+for name in straight choices fan_in tangle nested loops slow_tangle far_spare noisy; do
   "$PROGRAM" balance "$name.s" -o even.s 2> summary || { cat summary; exit 1; }
-  delay=$("$PROGRAM" measure even.s)
+  "$PROGRAM" measure even.s > measured
+  delay=$(grep -v 'can go back to .start' measured)
   grep -qxF "after:  $delay" summary || { echo "$name: $delay, but: $(cat summary)"; exit 1; }
 done

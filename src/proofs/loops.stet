@@ -15,7 +15,8 @@ proof fn astray_is_final(
 
   claim not leads_to_end(program, at, hops)
 
-  if hops > 0 {
+  wait_is_found(program, evidence, delay, fit, at)
+  if hops > 0 and not is_in_wait(program, at) {
     if program.code[at].successor(at, false) is some(next) {
       astray_is_final(program, evidence, delay, fit, next, hops - 1)
     }
@@ -72,7 +73,7 @@ proof fn has_no_spare_lap(
   }
 }
 
-// These two show that the definition does catch loops, so the claims about it aren't empty.
+// These three show that the definition does catch loops, so the claims about it aren't empty.
 
 // This is `.start | nop | a: djnz r0, a | .end | ret`, whose count is up to the caller.
 pub proof fn unknown_count_is_caught(program: Program) {
@@ -85,6 +86,20 @@ pub proof fn unknown_count_is_caught(program: Program) {
   lap = Move { at: 1, is_taken: true }
   short = Trip { world: once, started: 0, ended: 2 }
   long = Trip { world: twice, started: 0, ended: 3 }
+  prove differs_by_laps(program, Comparison { short, long, laps: [lap] })
+}
+
+// This is `.start | a: djnz r0, a | .end | ret`, which comes back to the start mark with no wait.
+pub proof fn loop_at_start_is_caught(program: Program) {
+  require program.code == [:jump(:count_down(0), 0), :ret]
+  require program.start == 0, program.end == 1
+  claim has_loop_of_unknown_length(program)
+
+  once = World { values: [1; processor.place_count], answers: [] }
+  twice = World { values: [2; processor.place_count], answers: [] }
+  lap = Move { at: 0, is_taken: true }
+  short = Trip { world: once, started: 0, ended: 1 }
+  long = Trip { world: twice, started: 0, ended: 2 }
   prove differs_by_laps(program, Comparison { short, long, laps: [lap] })
 }
 

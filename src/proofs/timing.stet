@@ -91,7 +91,10 @@ proof fn step_is_sound(
   spec move = Move { at: state.at, is_taken: program.code[state.at].is_taken(state.values) }
   spec allowed = allowed_for(program, evidence, move)
   claim is_described(evidence, after)
-  claim if evidence.stages[state.at] is :astray { evidence.stages[after.at] is :astray }
+  claim if evidence.stages[state.at] is :astray {
+    evidence.stages[after.at] is :astray or restarts(program, state.at, after.at)
+  }
+
   claim if state.at != program.end and evidence.stages[state.at] is :timed(left) {
     after.cycles > state.cycles and match evidence.stages[after.at] {
       :timed(next) => cycles_left(next, after.values) + allowed == cycles_left(left, state.values)
@@ -106,6 +109,7 @@ proof fn step_is_sound(
   is_taken = instruction.is_taken(state.values)
   answer = world.answers.get(state.accesses.size) else 0
   prove is_sound_edge(program, evidence, fit, state.at, is_taken)
+  wait_is_found(program, evidence, delay, fit, state.at)
   if evidence.known[state.at] is some(known)
       and instruction.successor(state.at, is_taken) is some(to) {
     if state.at != program.end
@@ -144,7 +148,14 @@ proof fn keeps_time(
 ) {
   require fits_delay(program, evidence, delay, fit), 0 <= started <= now
   require run(program.code, world, started).at == program.start
-  require every steps in started..now { run(program.code, world, steps).at != program.end }
+  require every steps in started..now {
+    run(program.code, world, steps).at != program.end
+      and not restarts(
+        program,
+        run(program.code, world, steps).at,
+        run(program.code, world, steps + 1).at,
+      )
+  }
 
   spec state = run(program.code, world, now)
   spec taken = state.cycles - run(program.code, world, started).cycles
