@@ -29,9 +29,14 @@ test "new labels skip all that are taken" {
     == ["pad3:", "pad5:"]
 }
 
-test "a comment that looks like the first line is kept anywhere else" {
-  lines = ".start | ; evenpath: every route from .start to .end takes 7 cycles | nop | .end | ret"
-  expect code_of(lines) == lines
+const heading = "; evenpath: every route from .start to .end takes"
+
+test "an old delay line is dropped wherever it is, and a comment with its words is kept" {
+  own = "  {heading} 9 cycles on rev A"
+  lines = "; Board rev B | {heading} 4 cycles | .start |  nop |  in r0, 1 | {heading} 1 cycle"
+  kept = "; Board rev B | .start |  nop |  in r0, 1 | {own} | .end |  ret"
+  expect balanced("{lines} | {own} | .end |  ret").code.text
+    == source("{heading} 5 cycles | {kept}")
 }
 
 test "a wait that's too short for a jump lengthens the delay" {
@@ -145,7 +150,6 @@ test "the first line gives the delay, however long, in place of an old one" {
     (4_294_967_297, "4,294,967,297 cycles"),
     (100_000_000_000_000, "100,000,000,000,000 cycles"),
   )
-  heading = "; evenpath: every route from .start to .end takes"
   old_line = each("", "{heading} 7 cycles | ")
   expect balanced("{old_line}{lasting(cycles)}").code.text
     == source("{heading} {figure} | {lasting(cycles)}")
