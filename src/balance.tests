@@ -1,3 +1,4 @@
+import random
 import ./emulator
 import ./helpers { source }
 import ./model
@@ -214,6 +215,27 @@ test "balancing again changes nothing" (seed: u64, size: BlockSize) {
   once = balance(assembly.parse(samples.firmware(seed, size)))
   twice = balance(assembly.parse(once.code.text))
   expect twice.code.text == once.code.text and twice.added_bytes == 0
+}
+
+test "old delay lines make no difference, and lines that are only like them stay" (
+  seed: u64,
+  size: BlockSize,
+) {
+  alike = [" {heading} 7 cycles", "\t{heading} 7", "nop {heading} 7", ";{heading} 7", "{heading}"]
+  var rng = random.new(seed), plain = "", stale = ""
+  for line in samples.firmware(seed, size).lines() + [""] {
+    while rng.chance(0.2) { stale.add("{heading} {rng.below(999)} cycles\n") }
+    if rng.chance(0.1) { stale.add("{heading} \r\n") }
+    var own = "{line}\n"
+    if line.ends_with(":") and rng.chance(0.3) { own.add("{alike[rng.below(alike.size)]}\n") }
+    plain.add(own)
+    stale.add(own)
+  }
+
+  code = balance(assembly.parse(stale)).code.text
+  expect code == balance(assembly.parse(plain)).code.text
+  expect code.lines()[1..].filter(line => line.contains(heading))
+    == plain.lines().filter(line => line.contains(heading))
 }
 
 // Returns a line without the label that it jumps to, if it's a jump.

@@ -185,8 +185,10 @@ pub spec fn figure(delay: Int) -> [u8] {
   decimal_with_commas(delay) + if delay == 1 { " cycle" } else { " cycles" }
 }
 
+// Returns true if the first line gives the delay, and no other line gives one.
 pub spec fn states_delay(text: [u8], delay: Int) -> Bool {
   text.starts_with("; evenpath: every route from .start to .end takes " + figure(delay) + "\n")
+    and not text.contains("\n; evenpath: every route from .start to .end takes ")
 }
 
 // All that `balance` promises of the text that it writes.
