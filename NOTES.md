@@ -12,21 +12,19 @@
 - **Fewer bytes or a shorter delay?** Fewer bytes, since SPEC.md asks only for those. The delay can
   be longer than the slowest route was, and a loop multiplies the difference: 200 laps of `jz` over
   a `tst` go from 1,401 cycles to 1,801. Should there be a limit?
-- **Should an out-of-date delay in a comment be caught?** Only the first line is replaced, so an old
-  one that a header has pushed down keeps its figure. `measure` doesn't compare its answer with the
-  first line either.
 - **Is a CR with no LF the end of a line?** Here it isn't, so an instruction that follows one in a
   comment is part of the comment, though some editors show it on its own line. It could be refused.
 
 ## Rules that always hold
 1. Every route from the latest start mark to the end mark takes exactly the reported number of
    cycles, counting any jumps that were added, however many false pulses came first. That's the
-   figure on the output's first line too.
+   figure on the output's first line too, and the output has no other delay line.
 2. Padding never changes a register or a flag that's still in use, even if only by a false pulse or
    a later one, and never touches memory or a port. My firmware does what it did before.
 3. Code with a loop of unknown length on a timed route is refused, and no code is written.
 4. Padding takes few bytes, and code that's already balanced gets none.
-5. My own lines, comments and marks are kept, in order. Only a jump's label may change.
+5. My own lines, comments and marks are kept, in order. Only a jump's label may change, and only old
+   delay lines are dropped.
 6. `measure` exits with 0 only if every route takes the number of cycles that it prints.
 
 ## Other rules that a user would notice
@@ -41,7 +39,7 @@
 - Code outside the marks that jumps into the region runs the padding that it meets there.
 - Added instructions end with `; padding`, and added labels are `pad1`, `pad2` and so on, skipping
   any that are taken. Padding that needs a jump of its own goes at the end of the file.
-- Old padding counts as the user's code, and is never removed. An old first line is replaced.
+- Old padding counts as the user's code, and is never removed.
 - A number is decimal, even with a leading 0, unless it begins with `0x`.
 - Labels are case-sensitive, and nothing else is. Output lines end with LF.
 - `-o` may name the input, which is then replaced whole.

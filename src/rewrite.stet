@@ -43,8 +43,7 @@ pub fn apply(listing: Listing, patches: [Patch], delay_cycles: Int) -> Rewritten
 
   var at = 0
   for number, line in lines {
-    is_old_heading = number == 0 and line.starts_with(heading)
-    if not is_old_heading { writer.text.add("{line}\n") }
+    if not line.starts_with(heading) { writer.text.add("{line}\n") }
     if listing.line_of.get(at) != number { continue }
 
     writer.origins.push(Origin { at, is_padding: false })

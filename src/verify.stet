@@ -30,13 +30,14 @@ pub fn passes(original: Program, code: Rewritten, delay: Cycles) -> Bool {
   true
 }
 
-// The first line has the figure that a user keeps. It's spelled out here, and not taken from
-// `rewrite`, so that one slip can't change both.
+// The first line, and no other, has the figure that a user keeps. It's spelled out here, and not
+// taken from `rewrite`, so that one slip can't change both.
 fn has_heading(text: Str, delay: Cycles) -> Bool {
   claim result == states_delay(text, delay)
 
   figure = delay.with_noun("cycle", "cycles")
   text.starts_with("; evenpath: every route from .start to .end takes {figure}\n")
+    and not text.contains("\n; evenpath: every route from .start to .end takes ")
 }
 
 // Padding that never finished would pass both checks, as a route that doesn't reach the end. This

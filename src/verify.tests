@@ -21,3 +21,9 @@ test "padding that never finishes is rejected" { expect not passes_with("b: jmp 
 test "the first line has to give the delay" {
   expect not passes_with("nop", 3, stated: each("4 cycles", "30 cycles", "3 cycles or so", "3", ""))
 }
+
+test "no other line may give a delay" {
+  stale = "; evenpath: every route from .start to .end takes 7 cycles"
+  expect not passes_with("nop | {stale}", 3)
+  expect passes_with("nop {stale} |  {stale}", 3)
+}
