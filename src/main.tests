@@ -239,3 +239,16 @@ test "a tangle is only refused for a loop on a timed route, and each way out is 
 
   expect going_back > 100 and restarting > 100
 }
+
+test "a carriage return with no line feed is bad input" with scenarios {
+  command = each("measure -", "balance -", "balance - -o even.s")
+  with_tool(() => {
+    expect run_command(command, input: ".start\r\n nop ; wait\r mul r0, 3\r\n.end\r\n ret\r\n")
+      == CommandResult {
+        exit_code: 2,
+        stderr: "evenpath: -:2: a carriage return has no line feed after it\n",
+      }
+
+    expect read_file("even.s") is none
+  })
+}
