@@ -41,6 +41,13 @@ type Outline {
 pub fn parse(source: Str) -> Listing {
   claim if succeeds { result.program.bytes() <= 65_536 }
 
+  // Editors disagree on whether a CR by itself ends a line, so it could hide an instruction.
+  claim if succeeds {
+    every at, byte in source.bytes {
+      if byte == '\r' { source.get(at + 1) == '\n' }
+    }
+  }
+
   lines: List<Text> = source.lines().map(line => "{line}")
   var outline = Outline {}
   for index, line in lines {

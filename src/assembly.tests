@@ -180,6 +180,29 @@ test "a mistake is reported with its line" {
   expect complaint(".scratch r1, x") == "expected r0 to r7, z or c, but found 'x'"
 }
 
+type Outcome = accepted(Listing) | refused(SyntaxError)
+
+fn outcome_of(source: Str) -> Outcome {
+  listing = parse(source) catch e { return :refused(e) }
+  :accepted(listing)
+}
+
+test "a carriage return anywhere is refused by its line, unless it makes a CR LF" {
+  lines = [".start", "a: nop ; wait", "", "  ; note", each("jz a", "mistake"), ".end", "ret"]
+  text = lines.join(each("\n", "\r\n")) + each("", "\n")
+  for at in 0..=text.size {
+    (before, after) = (text[..at], text[at..])
+    changed = "{before}\r{after}"
+    if after.starts_with("\n") and not before.ends_with("\r") {
+      expect outcome_of(changed) == outcome_of(text)
+    } else {
+      expect outcome_of(changed) is :refused(e)
+        and e.line == before.count("\n")
+        and e.message.contains("carriage return")
+    }
+  }
+}
+
 test "a file needs two marks, and can't run off its end" {
   expect file_complaint("") == "there's no .start mark"
   expect file_complaint(".start\nret") == "there's no .end mark"
