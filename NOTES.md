@@ -12,8 +12,8 @@
 - **Fewer bytes or a shorter delay?** Fewer bytes, since SPEC.md asks only for those. The delay can
   be longer than the slowest route was, and a loop multiplies the difference: 200 laps of `jz` over
   a `tst` go from 1,401 cycles to 1,801. Should there be a limit?
-- **Is a CR with no LF the end of a line?** Here it isn't, so an instruction that follows one in a
-  comment is part of the comment, though some editors show it on its own line. It could be refused.
+- **Should other line separators be refused, as a stray CR is?** A form feed, a vertical tab, U+0085,
+  U+2028 or U+2029 in a comment is part of the comment, though a few editors break the line there.
 
 ## Rules that always hold
 1. Every route from the latest start mark to the end mark takes exactly the reported number of
@@ -40,6 +40,7 @@
 - Added instructions end with `; padding`, and added labels are `pad1`, `pad2` and so on, skipping
   any that are taken. Padding that needs a jump of its own goes at the end of the file.
 - Old padding counts as the user's code, and is never removed.
+- The first stray CR is reported ahead of any mistake in the syntax. Its line is counted by LFs.
 - A number is decimal, even with a leading 0, unless it begins with `0x`.
 - Labels are case-sensitive, and nothing else is. Output lines end with LF.
 - `-o` may name the input, which is then replaced whole.

@@ -48,6 +48,7 @@ pub fn parse(source: Str) -> Listing {
     }
   }
 
+  check_line_endings(source)
   lines: List<Text> = source.lines().map(line => "{line}")
   var outline = Outline {}
   for index, line in lines {
@@ -70,6 +71,15 @@ pub fn parse(source: Str) -> Listing {
   }
 
   Listing { program, lines, line_of: outline.line_of, labels: outline.labels }
+}
+
+fn check_line_endings(source: [u8]) {
+  for at, byte in source {
+    if byte == '\r' and source.get(at + 1) != '\n' {
+      line = source[..at].count(earlier => earlier == '\n')
+      fail SyntaxError { line, message: "a carriage return has no line feed after it" }
+    }
+  }
 }
 
 fn Outline.add_line(edit self, index: Size, line: Str) {
