@@ -85,6 +85,24 @@ test "a long program is written whole, and each of its delays is reported in ful
   })
 }
 
+test "the summary gives the bytes that were added, however many" with scenarios {
+  // Nothing is spare, so each 2 cycles of the quick route's padding take a byte.
+  (slow, added) = each(
+    ("mov r1, 0 | spin: djnz r1, spin", 385),
+    ("mov r1, 0 | mov r2, 170 | spin: djnz r1, spin | djnz r2, spin", 65_451),
+  )
+  text = source(".start | jz slow | jmp done | slow: {slow} | .end | done: ret")
+  with_tool(() => {
+    write_file("long.s", text)
+    result = run_command("balance long.s -o even.s")
+    expect result.exit_code == 0 and result.stdout == ""
+    expect result.stderr.lines()[2..] == ["added:  {added.with_commas()} bytes"]
+
+    code = read_file("even.s") else panic("it was written")
+    expect assembly.parse(code).program.bytes() == assembly.parse(text).program.bytes() + added
+  })
+}
+
 test "balance says where a route leaves" with scenarios {
   with_tool(() => {
     result = run_command("balance -", input: source("; a | .start | jz a | ret | .end | a: ret"))
