@@ -1,22 +1,16 @@
 # Notes
 
 ## Open questions
-- **Which loops have a known length?** SPEC.md doesn't say. Here it's one that `djnz` closes, on a
-  register that `mov` gave a constant. Any other is refused, even if a person could count its laps,
-  as with `dec r1` and `jnz`, or a count that's copied from another register.
-- **What about a route that never gets to the end mark,** as when a false pulse leads to `ret`? It
-  isn't between the marks, so it's allowed, left untimed and reported. The exit code is 0 even if
-  that route can spin forever. Should it be refused?
-- **Do the marked instructions count?** The delay runs from when the start instruction begins to
-  when the end instruction begins, so only the first does.
-- **Fewer bytes or a shorter delay?** Fewer bytes, since SPEC.md asks only for those. The delay can
-  be longer than the slowest route was, and a loop multiplies the difference: 200 laps of `jz` over
-  a `tst` go from 1,401 cycles to 1,801. Should there be a limit?
-- **Should other line separators be refused, as a stray CR is?** A form feed, a vertical tab, U+0085,
-  U+2028 or U+2029 in a comment is part of the comment, though a few editors break the line there.
+- **May code reach the end mark with no pulse of its own?** Code outside the marks can jump to the
+  end mark or into the region, as in `.end`, `stamp: in r0, 3`, `jz stamp`. That's accepted, and
+  only the first arrival after each start mark is timed. Read strictly, "each time the firmware
+  reaches .end after .start" would have it refused.
+- **Should other line separators be refused, as a stray CR is?** A form feed, a vertical tab,
+  U+0085, U+2028 or U+2029 in a comment is part of the comment, though a few editors break the line
+  there.
 
 ## Rules that always hold
-1. Every route from the latest start mark to the end mark takes exactly the reported number of
+1. Every route from the latest start mark to the next end mark takes exactly the reported number of
    cycles, counting any jumps that were added, however many false pulses came first. That's the
    figure on the output's first line too, and the output has no other delay line.
 2. Padding never changes a register or a flag that's still in use, even if only by a false pulse or
@@ -28,6 +22,14 @@
 6. `measure` exits with 0 only if every route takes the number of cycles that it prints.
 
 ## Other rules that a user would notice
+- Only a loop that `djnz` closes, on a register that `mov` gave a constant, has a known length. Any
+  other is refused, even if a person could count its laps, as with `dec r1` and `jnz`, or a count
+  that's copied from another register.
+- A route that never reaches the end mark is allowed, left untimed and reported. The exit code is 0
+  even if that route can spin forever.
+- The start instruction counts toward the delay, and the end instruction doesn't.
+- Fewer bytes win over a shorter delay. The delay can be longer than the slowest route was, and a
+  loop multiplies the difference: 200 laps of `jz` over a `tst` go from 1,401 cycles to 1,801.
 - A route of more than 10^14 cycles is refused, and so is a loop whose second lap would take that
   long, even if its count is 1.
 - Code is refused if the padding that was found doesn't fit in the 64 KiB.
