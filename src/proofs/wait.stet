@@ -10,10 +10,7 @@ proof fn wait_is_found(program: Program, evidence: Evidence, delay: Cycles, fit:
   }
 
   if evidence.stages[at] is :astray and evidence.lead_ins[at] is some(lead_in) {
-    prove is_sound_lead_in(program, evidence.lead_ins, at)
     is_led_into(program, evidence, delay, fit, at, lead_in.hops, at, 0)
-    first = Steps { count: lead_in.hops }
-    prove bypasses_start(program, 0, at, first.count)
     prove every hops: Steps { not bypasses_start(program, at, program.end, hops.count) } by {
       astray_has_no_bypass(program, evidence, delay, fit, at, hops.count)
     }
@@ -38,10 +35,7 @@ proof fn is_led_into(
 
   claim bypasses_start(program, 0, goal, hops + further)
 
-  prove is_sound_lead_in(program, evidence.lead_ins, at)
-
   if hops > 0 and evidence.lead_ins[at] is some(own) {
-    prove is_sound_lead_in(program, evidence.lead_ins, own.from)
     is_led_into(program, evidence, delay, fit, own.from, hops - 1, goal, further + 1)
   }
 }
