@@ -1,25 +1,29 @@
 # Notes
 
 ## Open questions
-- **May code reach the end mark with no pulse of its own?** Code outside the marks can jump to the
-  end mark or into the region, as in `.end`, `stamp: in r0, 3`, `jz stamp`. That's accepted, and
-  only the first arrival after each start mark is timed. Read strictly, "each time the firmware
-  reaches .end after .start" would have it refused.
-- **Should other line separators be refused, as a stray CR is?** A form feed, a vertical tab,
-  U+0085, U+2028 or U+2029 in a comment is part of the comment, though a few editors break the line
-  there.
+- **Is a loop of unknown length refused when it's all old padding?** Say that I delete the `mov`
+  that loads a padding loop's counter. The ticket has `balance` take old padding out first, so rule
+  3 is applied to what's left, and that file is accepted if the loop is sure to finish. `measure`
+  refuses it.
 
 ## Rules that always hold
 1. Every route from the latest start mark to the next end mark takes exactly the reported number of
    cycles, counting any jumps that were added, however many false pulses came first. That's the
-   figure on the output's first line too, and the output has no other delay line.
+   figure on the output's first line too, and the output has no other delay line. With
+   `.delay N`, that number is N, or no code is written.
 2. Padding never changes a register or a flag that's still in use, even if only by a false pulse or
-   a later one, and never touches memory or a port. My firmware does what it did before.
+   a later one, and never touches memory or a port. The written code does what the file that I gave
+   does, even when old padding was taken out.
 3. Code with a loop of unknown length on a timed route is refused, and no code is written.
-4. Padding takes few bytes, and code that's already balanced gets none.
-5. My own lines, comments and marks are kept, in order. Only a jump's label may change, and only old
-   delay lines are dropped.
-6. `measure` exits with 0 only if every route takes the number of cycles that it prints.
+4. Padding takes few bytes. Code that's already balanced gets none, unless `.delay` asks for more.
+5. My own lines, comments and marks are kept, in order. Only a jump's label may change. Only old
+   delay lines are dropped, and old padding in a file with `.delay`.
+6. `measure` exits with 0 only if every route takes the number of cycles that it prints. With
+   `.delay N`, that number is N.
+7. With `.delay`, every N below the shortest delay, M, is refused, and every other is accepted if
+   its padding fits. M is never more than the code gets without `.delay`, and it's the slowest
+   route's length whenever each quicker route can wait just where it joins a slower one.
+8. Balancing the output again gives the same text.
 
 ## Other rules that a user would notice
 - Only a loop that `djnz` closes, on a register that `mov` gave a constant, has a known length. Any
@@ -27,9 +31,12 @@
   that's copied from another register.
 - A route that never reaches the end mark is allowed, left untimed and reported. The exit code is 0
   even if that route can spin forever.
+- Code outside the marks may reach the end mark with no pulse of its own. Only the first arrival
+  after each start mark is timed.
 - The start instruction counts toward the delay, and the end instruction doesn't.
-- Fewer bytes win over a shorter delay. The delay can be longer than the slowest route was, and a
-  loop multiplies the difference: 200 laps of `jz` over a `tst` go from 1,401 cycles to 1,801.
+- Without `.delay`, fewer bytes win over a shorter delay. The delay can be longer than the slowest
+  route was, and a loop multiplies the difference: 200 laps of `jz` over a `tst` go from 1,401
+  cycles to 1,801. With `.delay`, meeting it wins over saving bytes.
 - A route of more than 10^14 cycles is refused, and so is a loop whose second lap would take that
   long, even if its count is 1.
 - Code is refused if the padding that was found doesn't fit in the 64 KiB.
@@ -38,11 +45,21 @@
   false pulse can leave from inside the loop, the count has to be loaded again on its way back.
 - The marks have to be on different instructions, and the start mark can't be inside a loop that
   comes back to it without passing the wait or the end mark, even a counted one.
-- Code outside the marks that jumps into the region runs the padding that it meets there.
+- Code outside the marks that jumps into the region runs the padding that it meets there. With
+  `.delay`, it may also run padding that it falls into, where a wait is too short for a jump.
 - Added instructions end with `; padding`, and added labels are `pad1`, `pad2` and so on, skipping
   any that are taken. Padding that needs a jump of its own goes at the end of the file.
-- Old padding counts as the user's code, and is never removed.
+- Old padding counts as my code for `measure`, and in a file without `.delay`.
+- Blanks after `; padding`, or around a label such as `pad1:`, don't stop it being old padding.
+- Old padding is also refused if it returns, chooses between my instructions, takes code that falls
+  into it anywhere but to my next instruction, or has a loop that `djnz` isn't sure to end. If
+  nothing leads into it, it's only refused for touching memory or a port.
+- A mark on old padding passes to my next instruction. That's refused if it would change which
+  routes pass the mark, or how often, or put both marks on one instruction.
+- If a jump of mine leads through old padding to an instruction with several labels, it gets the
+  last. If there's none, one such as `pad1` is added, and counts as mine from then on.
 - The first stray CR is reported ahead of any mistake in the syntax. Its line is counted by LFs.
+- A form feed, a vertical tab, U+0085, U+2028 or U+2029 in a comment is part of the comment.
 - A number is decimal, even with a leading 0, unless it begins with `0x`.
 - Labels are case-sensitive, and nothing else is. Output lines end with LF.
 - `-o` may name the input, which is then replaced whole.
