@@ -3,6 +3,7 @@ import ./places { Places }
 import ./processor { Binary, Condition, Instruction, Place, Register, Source, Space, Unary }
 import ./processor { carry_flag, code_space, zero_flag }
 import ./program { Program }
+import ./timeline { max_cycles }
 
 // A program, with the text that it came from.
 pub data Listing {
@@ -10,7 +11,11 @@ pub data Listing {
   lines: List<Text>,
   line_of: List<Size>,  // Each instruction's index in `lines`.
   labels: Map<Text, Size>,
+  delay: Delay?,
 }
+
+// What a `.delay` directive asks for, and its index in the lines.
+pub data Delay { cycles: Int, line: Size } where 1 <= cycles <= max_cycles
 
 // `line` is an index, and is none if the fault is with the whole file.
 pub data SyntaxError { line: Size?, message: Text }
@@ -36,6 +41,7 @@ type Outline {
   start: Size? = none,
   end: Size? = none,
   scratch: Places = places.empty(),
+  delay: Delay? = none,
 }
 
 pub fn parse(source: Str) -> Listing {
@@ -70,7 +76,7 @@ pub fn parse(source: Str) -> Listing {
     fail SyntaxError { line: none, message: mistake.message }
   }
 
-  Listing { program, lines, line_of: outline.line_of, labels: outline.labels }
+  Listing { program, lines, line_of: outline.line_of, labels: outline.labels, delay: outline.delay }
 }
 
 fn check_line_endings(source: [u8]) {
@@ -90,7 +96,7 @@ fn Outline.add_line(edit self, index: Size, line: Str) {
   }
 
   if statement.starts_with(".") {
-    @add_directive(statement)
+    @add_directive(index, statement)
   } else if not statement.is_empty() {
     @statements.push(statement)
     @line_of.push(index)
@@ -109,7 +115,7 @@ fn Outline.add_label(edit self, label: Str) {
   @labels[label] = @statements.size
 }
 
-fn Outline.add_directive(edit self, statement: Str) {
+fn Outline.add_directive(edit self, index: Size, statement: Str) {
   (name, operands) = split_statement(statement)
   match name {
     ".start" | ".end" => {
@@ -119,6 +125,10 @@ fn Outline.add_directive(edit self, statement: Str) {
       mark = @statements.size
     }
     ".scratch" => for operand in operands { @scratch.add(parse_place(operand)) }
+    ".delay" => {
+      if @delay is not none { fail Mistake { message: "there's already a .delay" } }
+      @delay = Delay { cycles: parse_delay(operands), line: index }
+    }
     else => fail Mistake { message: "unknown directive '{name}'" }
   }
 }
@@ -224,12 +234,21 @@ fn parse_place(word: Str) -> Place {
     else fail Mistake { message: "expected r0 to r7, z or c, but found '{word}'" }
 }
 
-fn byte_named(word: Str) -> u8? {
-  if word.lower_ascii().strip_prefix("0x") is some(digits) {
-    return u8.of(try digits.parse_digits(16))
+fn number_named(word: Str) -> Int? {
+  if word.lower_ascii().strip_prefix("0x") is some(digits) { return digits.parse_digits(16) }
+  word.parse_digits(10)
+}
+
+fn byte_named(word: Str) -> u8? { u8.of(try number_named(word)) }
+
+fn parse_delay(operands: [Str]) -> Int {
+  if operands is [word] and number_named(word) is some(cycles) and 1 <= cycles <= max_cycles {
+    return cycles
   }
 
-  u8.of(try word.parse_digits(10))
+  fail Mistake {
+    message: ".delay takes one number, from 1 to {max_cycles.with_commas()}, with no commas",
+  }
 }
 
 fn parse_source(word: Str) -> Source {

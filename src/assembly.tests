@@ -180,6 +180,34 @@ test "a mistake is reported with its line" {
   expect complaint(".scratch r1, x") == "expected r0 to r7, z or c, but found 'x'"
 }
 
+test ".delay may be anywhere, in decimal or hex" {
+  (figure, cycles) = each(
+    ("1", 1),
+    ("0776", 776),
+    ("0x3e8", 1000),
+    ("0X3E8 ; a comment", 1000),
+    ("100000000000000", 100_000_000_000_000),
+  )
+  var lines: List<Text> = [".start", "nop", ".end", "ret"]
+  line = each(0..=lines.size)
+  lines.insert(line, "{each(".delay", "a: .DELAY\t")} {figure}")
+  expect parse(lines.join("\n")).delay == Delay { cycles, line }
+}
+
+test "any other .delay is a mistake, and so is a second" {
+  figure = each("", "0", "0x0", "-1", "+1", "1,000", "5,", "1_000", "1 2", "1.5", "1e3", "0x", "r1")
+  too_long = each("100000000000001", "0xffffffffffffffff", "18446744073709551617")
+  for operand in [figure, too_long] {
+    expect complaint(".delay {operand}")
+      == ".delay takes one number, from 1 to 100,000,000,000,000, with no commas"
+  }
+
+  expect parse(".delay 5\n.start\nnop\n.delay 5\n.end\nret") fails SyntaxError {
+    line: 3,
+    message: "there's already a .delay",
+  }
+}
+
 type Outcome = accepted(Listing) | refused(SyntaxError)
 
 fn outcome_of(source: Str) -> Outcome {

@@ -4,7 +4,7 @@ import system
 import ./assembly { Listing }
 import ./balance as balancing
 import ./measure as measuring
-import ./promises { always_takes, figure, has_loop_of_unknown_length, is_balanced }
+import ./promises { always_takes, figure, has_loop_of_unknown_length, is_as_asked, is_balanced }
 import ./refusal { Refusal }
 import ./region { Exit }
 import ./timeline { Spread }
@@ -24,7 +24,7 @@ claim never uses Stdout except [measure, write_code, cli.read, cli.report]
 // Makes every route from .start to .end take the same number of cycles, in Tick-8 assembly code.
 type Command =
   | balance(file: cli.FileOrDash, Options)  // pad the quicker routes, and write the balanced code
-  | measure(file: cli.FileOrDash)  // print how long the routes take, and exit with 1 if they differ
+  | measure(file: cli.FileOrDash)  // time the routes, and exit with 1 if they differ or miss .delay
 
 data Options {
   out: cli.File?,  // where to write the code, in place of standard output
@@ -96,8 +96,14 @@ fn measure(file: cli.FileOrDash) -> Outcome {
   found = region.find(listing.program) catch e { fail refused(file, listing, e) }
   spread = measuring.measure(listing.program, found) catch e { fail refused(file, listing, e) }
   print("{describe_spread(spread)}\n")
+  var outcome: Outcome = if spread.is_even() { :done } else { :uneven }
+  if listing.delay is some(asked) and not (spread.is_even() and spread.slowest == asked.cycles) {
+    print(".delay asks for {asked.cycles.with_noun("cycle", "cycles")}\n")
+    outcome = :uneven
+  }
+
   for note in describe_exits(listing, found.exits) { print("{note}\n") }
-  if spread.is_even() { :done } else { :uneven }
+  outcome
 }
 
 fn balance(file: cli.FileOrDash, out: cli.File?) -> Outcome {
@@ -123,6 +129,7 @@ fn carry_out(command: Command) -> u8 {
       any print(line) returned _ {
         any delay: Cycles {
           always_takes(listing.program, delay)
+            and is_as_asked(listing, delay)
             and line == "every route takes " + figure(delay) + "\n"
         }
       }

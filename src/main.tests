@@ -270,3 +270,36 @@ test "a carriage return with no line feed is bad input" with scenarios {
     expect read_file("even.s") is none
   })
 }
+
+test "measure exits with 0 only if every route takes what .delay asks for" with scenarios {
+  (asked, region, exit_code, stdout) = each(
+    (3, "jz a | nop", 0, "every route takes 3 cycles\n"),
+    (1, "jz a | nop", 1, "every route takes 3 cycles\n.delay asks for 1 cycle\n"),
+    (4, "jz a | nop", 1, "every route takes 3 cycles\n.delay asks for 4 cycles\n"),
+    (2, "jz a", 1, "routes take 2 to 3 cycles\n.delay asks for 2 cycles\n"),
+    (3, "jz a", 1, "routes take 2 to 3 cycles\n.delay asks for 3 cycles\n"),
+    (3, "jz a | nop ; padding", 0, "every route takes 3 cycles\n"),
+  )
+  text = source(".delay {asked} | .start | {region} | .end | a: ret")
+  with_tool(() => {
+    expect run_command("measure -", input: text) == CommandResult { exit_code, stdout }
+  })
+}
+
+test "measure says what .delay asks for before its notes" with scenarios {
+  text = source(".delay 0x3e8 | {wait} | .start | in r0, 0 | tst r0 | jz wait | .end | {stamp}")
+  with_tool(() => {
+    expect run_command("measure -", input: text) == CommandResult {
+      exit_code: 1,
+      stdout: "every route takes 8 cycles\n.delay asks for 1,000 cycles\nline 8: {goes_back}\n",
+    }
+  })
+}
+
+test "a second .delay is bad input, by its line" with scenarios {
+  command = each("measure -", "balance -")
+  with_tool(() => {
+    expect run_command(command, input: source(".delay 9 | .start | nop | .end | ret | .delay 9"))
+      == CommandResult { exit_code: 2, stderr: "evenpath: -:6: there's already a .delay\n" }
+  })
+}

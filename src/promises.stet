@@ -1,5 +1,5 @@
 // What users rely on, said of the runs of a program. Nothing here depends on how it's checked.
-import ./assembly
+import ./assembly { Listing }
 import ./execution { State, World, run }
 import ./processor { Access, code_space, place_count }
 import ./program { Program }
@@ -189,6 +189,11 @@ pub spec fn figure(delay: Int) -> [u8] {
 pub spec fn states_delay(text: [u8], delay: Int) -> Bool {
   text.starts_with("; evenpath: every route from .start to .end takes " + figure(delay) + "\n")
     and not text.contains("\n; evenpath: every route from .start to .end takes ")
+}
+
+// Returns true unless the file has a `.delay` with another figure.
+pub spec fn is_as_asked(listing: Listing, delay: Int) -> Bool {
+  if listing.delay is some(asked) { delay == asked.cycles } else { true }
 }
 
 // All that `balance` promises of the text that it writes.
