@@ -173,12 +173,7 @@ test "the spread before is that of the real routes" (seed: u64, size: BlockSize)
 // Runs the text before and after balancing, on an emulator that shares no code with the pass.
 fn check_runs(text: Str) {
   result = balance(assembly.parse(text))
-  (original, padded) = (emulator.load(text), emulator.load(result.code.text))
-  for inputs in u64(0)..10 {
-    (before, after) = (emulator.run(original, inputs), emulator.run(padded, inputs))
-    expect after.accesses == before.accesses and after.returned == before.returned
-    expect after.delays == before.delays.map(_ => result.delay)
-  }
+  emulator.check_alike(text, result.code.text, result.delay)
 }
 
 test "balanced firmware does what it did before" (seed: u64, size: BlockSize) {

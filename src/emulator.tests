@@ -26,6 +26,7 @@ pub fn load(text: Str) -> Routine {
       ".start" => routine.start = routine.statements.size
       ".end" => routine.end = routine.statements.size
       ".scratch" => routine.scratch.append(words[1..].map(word => word.lower_ascii()))
+      ".delay" => {}
       else => routine.statements.push(Statement { name, operands: words[1..] })
     }
   }
@@ -122,7 +123,7 @@ pub fn Machine.step(edit self, routine: Routine, answer: Int) {
   }
 }
 
-// What the world sees of a run, and the cycles to each end mark from the latest start mark.
+// What the world sees of a run, and the cycles from each latest start mark to the next end mark.
 pub data Run { accesses: List<Text> = [], returned: List<Int> = [], delays: List<Int> = [] }
 
 // Runs until ret, the fifth end mark or the twentieth pulse. Each load gets a random byte.
@@ -132,14 +133,18 @@ pub fn run(routine: Routine, seed: u64) -> Run {
     machine.values[name] = rng.below(2) * if name is "z" | "c" { 1 } else { rng.below(256) }
   }
 
-  var seen = Run {}, started = 0, pulses = 0
-  while seen.delays.size < 5 and pulses < 20 {
+  var seen = Run {}, started: Int? = none, pulses = 0, ends = 0
+  while ends < 5 and pulses < 20 {
     if machine.at == routine.start {
       started = machine.cycles
       pulses += 1
     }
 
-    if machine.at == routine.end { seen.delays.push(machine.cycles - started) }
+    if machine.at == routine.end {
+      if started.take() is some(cycles) { seen.delays.push(machine.cycles - cycles) }
+      ends += 1
+    }
+
     name = routine.statements[machine.at].name[..]
     if name == "ret" {
       for place in place_names {
@@ -154,4 +159,14 @@ pub fn run(routine: Routine, seed: u64) -> Run {
 
   seen.accesses = machine.accesses
   seen
+}
+
+// Checks that the padded text does what the original does, and always has that delay.
+pub fn check_alike(original_text: Str, padded_text: Str, delay: Int) {
+  (original, padded) = (load(original_text), load(padded_text))
+  for inputs in u64(0)..10 {
+    (before, after) = (run(original, inputs), run(padded, inputs))
+    expect after.accesses == before.accesses and after.returned == before.returned
+    expect after.delays == before.delays.map(_ => delay)
+  }
 }

@@ -3,6 +3,7 @@ import io
 import system
 import ./assembly { Listing }
 import ./balance as balancing
+import ./fixed_delay { TooShort }
 import ./measure as measuring
 import ./promises { always_takes, figure, has_loop_of_unknown_length, is_as_asked, is_balanced }
 import ./refusal { Refusal }
@@ -13,8 +14,9 @@ import ./timing_check { Cycles }
 // The only code that's ever written is a balanced form of what was read.
 claim before write_code(_, text) {
   any read_listing(_) returned listing {
-    not has_loop_of_unknown_length(listing.program)
-      and any delay: Cycles { is_balanced(listing.program, text, delay) }
+    not has_loop_of_unknown_length(listing.program) and any delay: Cycles {
+      is_as_asked(listing, delay) and is_balanced(listing.program, text, delay)
+    }
   }
 }
 
@@ -66,6 +68,11 @@ fn refused(file: cli.FileOrDash, listing: Listing, refusal: Refusal) -> Failure 
   Failure { outcome: :refused, message: "{place}: {refusal.reason.message}" }
 }
 
+fn too_short(file: cli.FileOrDash, refusal: TooShort) -> Failure {
+  reason = "too short: the shortest delay is {refusal.shortest.with_noun("cycle", "cycles")}"
+  Failure { outcome: :refused, message: "{place_in(file, refusal.asked.line)}: {reason}" }
+}
+
 fn print(text: Str) {
   io.write_stdout(text) catch e { fail Failure { outcome: :output_lost, message: "{e}" } }
 }
@@ -108,7 +115,13 @@ fn measure(file: cli.FileOrDash) -> Outcome {
 
 fn balance(file: cli.FileOrDash, out: cli.File?) -> Outcome {
   listing = read_listing(file)
-  balanced = balancing.balance(listing) catch e { fail refused(file, listing, e) }
+  balanced = balancing.balance(listing) catch e {
+    fail match e {
+      Refusal(refusal) => refused(file, listing, refusal)
+      TooShort(refusal) => too_short(file, refusal)
+    }
+  }
+
   write_code(out, balanced.code.text)
   io.print_error(
     [
@@ -117,6 +130,10 @@ fn balance(file: cli.FileOrDash, out: cli.File?) -> Outcome {
       "added:  {balanced.added_bytes.with_noun("byte", "bytes")}",
     ].join("\n")
   )
+  if balanced.spare_cycles is some(spare) {
+    io.print_error("spare:  {spare.with_noun("cycle", "cycles")}")
+  }
+
   for note in describe_exits(listing, balanced.exits) { io.print_error(note) }
   :done
 }

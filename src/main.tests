@@ -303,3 +303,36 @@ test "a second .delay is bad input, by its line" with scenarios {
       == CommandResult { exit_code: 2, stderr: "evenpath: -:6: there's already a .delay\n" }
   })
 }
+
+test "balance meets .delay, keeps the directive and says what's spare" with scenarios {
+  text = source(".scratch r1 | .start | jz a | ret | .end | a: ret | .delay 1004")
+  with_tool(() => {
+    result = run_command("balance -", input: text)
+    expect result.exit_code == 0 and result.stdout.lines().has(".delay 1004")
+    expect result.stdout.starts_with(
+      "; evenpath: every route from .start to .end takes 1,004 cycles\n"
+    )
+    expect result.stderr.lines() == [
+      "before: every route takes 3 cycles",
+      "after:  every route takes 1,004 cycles",
+      "added:  6 bytes",
+      "spare:  1,001 cycles",
+      "line 3: a route leaves here and never reaches .end, so it isn't timed",
+    ]
+    expect run_command("measure -", input: result.stdout).exit_code == 0
+  })
+}
+
+test "a .delay that's too short is refused, by its line" with scenarios {
+  region = "mov r1, 200 | lap: jz skip | tst r0 | skip: djnz r1, lap"
+  command = each("balance -", "balance - -o even.s")
+  with_tool(() => {
+    expect run_command(command, input: source("; a | .delay 1800 | .start | {region} | .end | ret"))
+      == CommandResult {
+        exit_code: 3,
+        stderr: "evenpath: -:2: too short: the shortest delay is 1,801 cycles\n",
+      }
+
+    expect read_file("even.s") is none
+  })
+}

@@ -23,6 +23,7 @@ pub data Loop {
   members: List<Size>,  // In the region's order, so the head is first and the `djnz` is last.
   closing: Edge,
   counter: Register,
+  repeats: u8,  // For every way in but the jump back of an outer loop.
   entries: List<Entry>,
 }
 
@@ -160,7 +161,10 @@ fn LoopFinder.counted_loop(self, take members: List<Size>, is_member: fn(Size) -
   }
 
   entries = @entries(ways_in, counter) else fail Refusal { reason: :count_unknown, at: latch }
-  Loop { members, closing: Edge { from: latch, to: head, is_taken: true }, counter, entries }
+  first = entries.first_where(entry => not @closes_loop(entry.edge))
+    else panic("the start is outside every loop")
+  closing = Edge { from: latch, to: head, is_taken: true }
+  Loop { members, closing, counter, repeats: first.repeats, entries }
 }
 
 // Returns none unless the count is known. An outer loop that has the same head may bring another

@@ -27,7 +27,7 @@ pub fn apply(listing: Listing, patches: [Patch], delay_cycles: Int) -> Rewritten
   var writer = Writer { listing }
   writer.text.add("{heading}{delay_cycles.with_noun("cycle", "cycles")}\n")
 
-  var lines = listing.lines, labels = List<RungLabels>(), patch_after = Map<Size, Size>()
+  var lines = listing.lines, labels = List<RungLabels>(), patch_before = Map<Size, Size>()
   for index, patch in patches {
     labels.push(writer.label_rungs(patch))
     for arrival in patch.arrivals {
@@ -37,8 +37,13 @@ pub fn apply(listing: Listing, patches: [Patch], delay_cycles: Int) -> Rewritten
       }
     }
 
-    // It goes straight after the instruction before, so the labels and marks stay with their own.
-    if not patch.landing.near.rungs.is_empty() { patch_after[patch.at - 1] = index }
+    if not patch.landing.near.rungs.is_empty() { patch_before[patch.at] = index }
+  }
+
+  // Padding goes at the top, or straight after the instruction before, so the labels and marks stay
+  // with their own.
+  if patch_before.get(0) is some(index) {
+    writer.add_ladder(patches[index], patches[index].landing.near, labels[index])
   }
 
   var at = 0
@@ -47,11 +52,10 @@ pub fn apply(listing: Listing, patches: [Patch], delay_cycles: Int) -> Rewritten
     if listing.line_of.get(at) != number { continue }
 
     writer.origins.push(Origin { at, is_padding: false })
-    if patch_after.get(at) is some(index) {
+    at += 1
+    if patch_before.get(at) is some(index) {
       writer.add_ladder(patches[index], patches[index].landing.near, labels[index])
     }
-
-    at += 1
   }
 
   // Nothing falls into these, since a program ends with ret or jmp.

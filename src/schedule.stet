@@ -14,16 +14,30 @@ pub fn sites_of(program: Program, live: [Places]) -> List<Site> {
   })
 }
 
-// The search only looks so far from each node, so it's given as few nodes as will do.
+// Goes by the bytes first.
 pub fn choose(nodes: [Node], sites: [Site], edit prices: Prices) -> List<Int> {
+  by_pieces(nodes, sites, part => cheapest_times(part, sites, edit prices))
+}
+
+// Goes by the cycles first. If every wait of the slowest route's schedule can be laid out, this
+// takes no longer than that route.
+pub fn hurry(nodes: [Node], sites: [Site], edit prices: Prices) -> List<Int> {
+  by_pieces(nodes, sites, part => {
+    cheapest = cheapest_times(part, sites, edit prices)
+    earliest = search.earliest_times(part, sites, edit prices)
+    last = part.size - 1
+    if cheapest[last] <= earliest[last] { cheapest } else { earliest }
+  })
+}
+
+// The search only looks so far from each node, so it's given as few nodes as will do.
+fn by_pieces(nodes: [Node], sites: [Site], times_of: fn([Node]) -> List<Int>) -> List<Int> {
   (kept, anchors) = thin(nodes, sites)
   var times: List<Int> = [0]
   for last in bottlenecks(kept) {
     first = times.size - 1
     began = times[first]
-    for time in cheapest_times(piece(kept, first, last), sites, edit prices)[1..] {
-      times.push(began + time)
-    }
+    for time in times_of(piece(kept, first, last))[1..] { times.push(began + time) }
   }
 
   anchors.map(anchor => times[anchor.position] + anchor.cycles)

@@ -8,7 +8,17 @@ import ./landing { Arrival, Landing }
 import ./timeline { Node }
 
 // What padding in front of an instruction has to work with.
-pub data Site { means: Means, is_fallen_into: Bool }
+pub data Site {
+  means: Means,
+  is_fallen_into: Bool,
+  can_share: Bool = false,  // What falls in isn't timed, and may run the padding if need be.
+}
+
+// Returns none if the waits can't be laid out here.
+pub fn Site.lay_out(self, arrivals: [Arrival]) -> Landing? {
+  landing.lay_out(arrivals, @is_fallen_into)
+    else if @can_share { landing.lay_out(arrivals, is_fallen_into: false) } else { none }
+}
 
 // These keep the work in proportion to the program's size. `long_waits` sees beyond them.
 const links_per_shift = 200
@@ -39,6 +49,11 @@ pub fn cheapest_times(
   best = found.min_by(search => (search.bytes.sum(), search.delay()))
     else panic("there's at least one start")
   best.times.map(time => time - best.times[0])
+}
+
+// Starts each node as soon as its waits can be laid out.
+pub fn earliest_times(nodes: [Node], sites: [Site], edit prices: Prices) -> List<Int> {
+  Search.new(List.filled(nodes.size, 0), nodes, sites, edit prices).times
 }
 
 fn search_from(start: [Int], nodes: [Node], sites: [Site], edit prices: Prices) -> Search {
@@ -85,7 +100,7 @@ fn Search.price(self, position: Size, edit prices: Prices) -> Int? {
   })
 
   site = @sites[node.at]
-  (try landing.lay_out(arrivals, site.is_fallen_into)).bytes(site.means, edit prices)
+  (try site.lay_out(arrivals)).bytes(site.means, edit prices)
 }
 
 // Tries to shift a node later (1) or earlier (-1), by a little or by enough to use up a wait.

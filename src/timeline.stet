@@ -94,6 +94,17 @@ pub fn Timeline.wait(self, program: Program, edge: Edge) -> Int {
   @times[edge.to] - @times[edge.from] - @cycles(program, edge)
 }
 
+// The schedule that gives each of a section's edges the wait that it has in this timeline.
+pub fn Timeline.same_waits(self, program: Program, nodes: [Node]) -> List<Int> {
+  var times: List<Int> = [0]
+  for node in nodes[1..] {
+    link = node.links[0]
+    times.push(times[link.from] + link.cycles + @wait(program, link.edge))
+  }
+
+  times
+}
+
 // The schedule that the slowest route to each node keeps.
 pub fn slowest(nodes: [Node]) -> List<Int> {
   var times = List<Int>()

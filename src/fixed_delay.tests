@@ -1,0 +1,133 @@
+import ./balance { Balanced }
+import ./emulator
+import ./helpers { source }
+import ./model
+import ./refusal { Refusal }
+import ./samples
+
+fn held(text: Str, cycles: Int) -> Balanced {
+  balance.balance(assembly.parse(".delay {cycles}\n{text}"))
+}
+
+fn shortest_of(text: Str) -> Int {
+  _ = held(text, 1) catch TooShort(refusal) { return refusal.shortest }
+  1
+}
+
+// Returns the code after the delay line and the directive, in the form that the tests write it.
+fn code_of(lines: Str, cycles: Int) -> Text {
+  held(source(lines), cycles).code.text
+    .lines()[1..]
+    .filter(line => not line.starts_with(".delay"))
+    .map(line => line.trim_suffix("; padding").trim())
+    .join(" | ")
+}
+
+test "routes that were already equal are lengthened" {
+  expect code_of(".start | nop | .end | ret", 1) == ".start | nop | .end | ret"
+  expect code_of(".start | nop | .end | ret", 2) == ".start | nop | nop | .end | ret"
+}
+
+test "meeting the delay wins over saving bytes" {
+  quick = "xchg r1, r0 | jz done | mov r0, 5 | out 199, r4"
+  region = "mov r1, 2 | djnz r0, late | {quick} | late: shr r6 | mov r1, 1"
+  text = source(".scratch r1, r2, r4, r5 | .start | {region} | .end | done: ret")
+  expect balance.balance(assembly.parse(text)).delay > 19
+  expect held(text, 19).spare_cycles == 0
+}
+
+test "untimed code runs padding that it falls into, if a wait is too short for a jump" {
+  lines = "jc quick | .start | jmp stamp | quick: inc r1 | .end | stamp: ret"
+  expect code_of(lines, 4)
+    == "jc quick | .start | jmp pad1 | quick: inc r1 | pad1: | nop | .end | stamp: ret"
+  expect code_of(lines, 6)
+    == "jc quick | .start | jmp pad1 | quick: inc r1 | .end | stamp: ret | pad1: | jmp stamp"
+}
+
+test "padding may come before the first instruction" {
+  expect code_of("a: .end | in r0, 0 | .start | jmp a", 4)
+    == "pad1: | nop | a: .end | in r0, 0 | .start | jmp pad1"
+}
+
+test "untimed code only shares the padding in front of a loop if it brings the same count" {
+  // The routes get to the loop after 3 and 5 cycles, and it takes 11. Unless the padding is
+  // shared, each needs 3 more for a jump back.
+  (outside, shortest) = each(("nop", 16), ("mov r1, 4", 16), ("mov r1, 5", 19), ("in r1, 0", 19))
+  region = "jz lap | jmp lap | other: {outside} | lap: djnz r1, lap"
+  text = source("mov r1, 4 | jc other | .start | {region} | .end | ret")
+  expect shortest_of(text) == shortest
+  for cycles in shortest..shortest + 5 {
+    emulator.check_alike(text, held(text, cycles).code.text, cycles)
+  }
+}
+
+// Returns true if no route that jumps to a join needs a wait there of 1 or 2 cycles, and more than
+// a route that falls in.
+fn can_wait_at_joins(text: Str) -> Bool {
+  program = assembly.parse(text).program
+  found = region.find(program)
+  slowest = timeline.build(program, found, timeline.slowest)
+  found.incoming.all(edges => {
+    falling = edges.first_where(edge => not edge.is_taken) else return true
+    edges.all(edge => not slowest.wait(program, falling) < slowest.wait(program, edge) < 3)
+  })
+}
+
+// Returns the shortest delay, having checked the rules on it.
+fn checked_shortest(text: Str) -> Int {
+  usual = balance.balance(assembly.parse(text))
+  shortest = shortest_of(text)
+  expect usual.before.slowest <= shortest <= usual.delay
+  if can_wait_at_joins(text) { expect shortest == usual.before.slowest }
+  if shortest > 1 {
+    expect held(text, shortest - 1) fails TooShort {
+      asked: Delay { cycles: shortest - 1, line: 0 },
+      shortest,
+    }
+  }
+
+  shortest
+}
+
+type BlockSize = Int where 0 <= it <= 16
+
+test "firmware takes any delay from the shortest up, and does what it did" (
+  seed: u64,
+  size: BlockSize,
+  more: u8,
+) {
+  text = samples.firmware(seed, size)
+  shortest = checked_shortest(text)
+  for spare in [0, 1, 2, Int(more)] {
+    result = held(text, shortest + spare)
+    padded = assembly.parse(result.code.text).program
+    expect result.spare_cycles == spare
+    expect model.route_lengths(padded).keys() == [shortest + spare]
+    expect padded.bytes() == assembly.parse(text).program.bytes() + result.added_bytes
+    emulator.check_alike(text, result.code.text, shortest + spare)
+  }
+}
+
+// `balance` panics if what it made fails the proved checks.
+test "a tangle that can be balanced takes any delay from the shortest up" {
+  var accepted = 0
+  for seed in u64(0)..3000 {
+    text = samples.tangle(seed)
+    _ = balance.balance(assembly.parse(text)) catch _ { continue }
+    shortest = checked_shortest(text)
+    for spare in [0, 1, 2, 3, 1000] { expect held(text, shortest + spare).spare_cycles == spare }
+    accepted += 1
+  }
+
+  expect accepted > 400
+}
+
+test "a delay whose padding can't fit is refused" {
+  // Nothing is spare, so each 2 cycles take a byte.
+  text = source(".start | nop | .end | ret")
+  expect held(text, 1 + 2 * 65_532 + 2).added_bytes == 65_534
+  expect held(text, each(1 + 2 * 65_532 + 3, 100_000_000_000_000)) fails Refusal {
+    reason: :no_room,
+    ..,
+  }
+}
