@@ -65,14 +65,22 @@ pub fn plan(
   shortest = min(bases[0].times[program.end], bases[1].times[program.end])
   base = bases.first_where(base => base.times[program.end] <= asked.cycles)
     else fail TooShort { asked, shortest }
-  Plan { timeline: fill(program, found, base, asked.cycles), shortest }
+  Plan { timeline: fill(program, found, shared, base, asked.cycles, edit prices), shortest }
 }
 
 // Lengthens a timeline to `cycles`.
-fn fill(program: Program, found: Region, base: Timeline, cycles: Int) -> Timeline {
+fn fill(
+  program: Program,
+  found: Region,
+  sites: [Site],
+  base: Timeline,
+  cycles: Int,
+  edit prices: Prices,
+) -> Timeline {
+  surplus = cycles - base.times[program.end]
   timeline.build(program, found, nodes => {
-    var times = base.same_waits(program, nodes)
-    if nodes[0].at == program.start { times[nodes.size - 1] = cycles }
-    times
+    times = base.same_waits(program, nodes)
+    if nodes[0].at != program.start or surplus == 0 { return times }
+    schedule.lengthen(times, surplus, nodes, sites, edit prices).times
   })
 }

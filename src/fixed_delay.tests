@@ -1,4 +1,5 @@
 import ./balance { Balanced }
+import ./delay { Means }
 import ./emulator
 import ./helpers { source }
 import ./model
@@ -130,4 +131,49 @@ test "a delay whose padding can't fit is refused" {
     reason: :no_room,
     ..,
   }
+}
+
+test "a long wait goes where a register is spare" {
+  expect code_of(".start | nop | mov r1, 7 | in r0, 1 | .end | ret", 776)
+    == ".start | nop | mov r1, 0 | pad1: | djnz r1, pad1 | mov r1, 7 | in r0, 1 | .end | ret"
+}
+
+// Leaves that many registers spare for a moment.
+fn spare_for_a_moment(count: Int) -> Text {
+  (List.filled_by(count, n => "out 0, r{n}") + List.filled_by(count, n => "mov r{n}, 0")).join(
+    " | "
+  )
+}
+
+// Returns the bytes of one delay that makes a route of these lines take `cycles`.
+fn by_hand(route: Str, cycles: Int, registers: Int) -> Int {
+  var prices = Prices.new()
+  wait = cycles - shortest_of(source(".start | {route} | .end | b: ret"))
+  prices.bytes(wait, Means { registers, has_zero: false, has_carry: false })
+}
+
+const long_delays = [(2000, 1), (1_000_003, 3), (100_000_000_000_000, 7)]
+
+test "a long wait costs no more than one delay, however far off the spare registers are" {
+  (cycles, registers) = each(long_delays)
+  (before, after) = each((0, 0), (0, 300), (300, 0), (300, 300))
+  first = List.filled_by(before, n => "jc a{n} | nop | a{n}: ").join("")
+  last = List.filled_by(after, n => "jc b{n} | nop | b{n}: ").join("")
+  route = "{first}{spare_for_a_moment(registers)} | {last}nop"
+  expect held(source(".start | {route} | .end | ret"), cycles).added_bytes
+    <= by_hand(route, cycles, registers)
+}
+
+test "a long wait is split, if each route has spare registers of its own" {
+  (cycles, registers) = each(long_delays)
+  spare = spare_for_a_moment(registers)
+  one = "{spare} | {"nop | ".repeat(each(0..6))}jmp b"
+  expect held(source(".start | jz a | {one} | a: {spare} | .end | b: ret"), cycles).added_bytes
+    <= by_hand("tst r0 | {one}", cycles, registers)
+      + by_hand("swap r0 | {spare}", cycles, registers)
+}
+
+test "long waits cost little at the shortest delay too" (seed: u64) {
+  sample = samples.lopsided(seed)
+  expect held(sample.text, shortest_of(sample.text)).added_bytes <= sample.bytes
 }

@@ -4,7 +4,7 @@ import ./landing
 import ./long_waits
 import ./places { Places }
 import ./program { Program }
-import ./search { Site }
+import ./search { Length, Site }
 import ./timeline { Link, Node }
 
 pub fn sites_of(program: Program, live: [Places]) -> List<Site> {
@@ -26,8 +26,62 @@ pub fn hurry(nodes: [Node], sites: [Site], edit prices: Prices) -> List<Int> {
     cheapest = cheapest_times(part, sites, edit prices)
     earliest = search.earliest_times(part, sites, edit prices)
     last = part.size - 1
-    if cheapest[last] <= earliest[last] { cheapest } else { earliest }
+    if cheapest[last] <= earliest[last] { return cheapest }
+    improved(earliest, part, sites, :fixed, edit prices)
   })
+}
+
+pub data Lengthened { times: List<Int>, added_bytes: Int }
+
+// Makes a section's schedule `cycles` longer, in the piece where that costs least.
+pub fn lengthen(
+  times: [Int],
+  cycles: Int,
+  nodes: [Node],
+  sites: [Site],
+  edit prices: Prices,
+) -> Lengthened {
+  (kept, anchors) = thin(nodes, sites)
+  var kept_times = List.filled(kept.size, 0)
+  for position, anchor in anchors {
+    kept_times[anchor.position] = times[position] - anchor.cycles
+  }
+
+  var options = List<(Size, Lengthened)>(), first = 0
+  for last in bottlenecks(kept) {
+    part_times = kept_times[first..last + 1].map(time => time - kept_times[first])
+    if lengthen_piece(part_times, cycles, piece(kept, first, last), sites, edit prices)
+        is some(longer) {
+      options.push((first, longer))
+    }
+
+    first = last
+  }
+
+  (from, best) = options.min_by(option => option.1.added_bytes)
+    else panic("every route can wait in front of the last node, or in the run that leads to it")
+  for position in from + 1..kept.size {
+    kept_times[position] = best.times.get(position - from).map(time => kept_times[from] + time)
+      else kept_times[position] + cycles
+  }
+
+  Lengthened { ..best, times: anchors.map(anchor => kept_times[anchor.position] + anchor.cycles) }
+}
+
+fn lengthen_piece(
+  times: [Int],
+  cycles: Int,
+  nodes: [Node],
+  sites: [Site],
+  edit prices: Prices,
+) -> Lengthened? {
+  var start = copy times
+  start[nodes.size - 1] += cycles
+  _ = try search.padding_bytes(start, nodes, sites, edit prices)
+  longer = improved(start, nodes, sites, :fixed, edit prices)
+  before = try search.padding_bytes(times, nodes, sites, edit prices)
+  after = try search.padding_bytes(longer, nodes, sites, edit prices)
+  Lengthened { times: longer, added_bytes: after - before }
 }
 
 // The search only looks so far from each node, so it's given as few nodes as will do.
@@ -43,13 +97,21 @@ fn by_pieces(nodes: [Node], sites: [Site], times_of: fn([Node]) -> List<Int>) ->
   anchors.map(anchor => times[anchor.position] + anchor.cycles)
 }
 
-// `long_waits` goes by rough prices, so its times have to beat the earliest ones at the true
-// prices.
 fn cheapest_times(nodes: [Node], sites: [Site], edit prices: Prices) -> List<Int> {
-  earliest = timeline.slowest(nodes)
-  var starts: List<List<Int>> = [earliest]
-  starts.push_unique(long_waits.relocate(earliest, nodes, sites))
-  search.cheapest_times(starts, nodes, sites, edit prices)
+  improved(timeline.slowest(nodes), nodes, sites, :free, edit prices)
+}
+
+// `long_waits` goes by rough prices, so its times have to beat the given ones at the true prices.
+fn improved(
+  times: [Int],
+  nodes: [Node],
+  sites: [Site],
+  length: Length,
+  edit prices: Prices,
+) -> List<Int> {
+  var starts: List<List<Int>> = [copy times]
+  starts.push_unique(long_waits.relocate(times, nodes, sites, length))
+  search.cheapest_times(starts, nodes, sites, length, edit prices)
 }
 
 // A node begins `cycles` after the kept node at `position`.

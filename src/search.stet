@@ -25,12 +25,17 @@ const links_per_shift = 200
 const max_rounds = 8
 const waits_per_node = 3
 
+// Whether the time from the first node to the last may change. If it's fixed, the times that are
+// given have to be ones that can be laid out.
+pub type Length = free | fixed
+
 type Search {
   nodes: [Node],
   sites: [Site],
   outgoing: List<List<Outlet>>,
   times: List<Int>,
   bytes: List<Int>,  // For the padding in front of each node.
+  length: Length,
 }
 
 type Outlet { to: Size, cycles: Int }
@@ -43,9 +48,10 @@ pub fn cheapest_times(
   starts: [List<Int>],
   nodes: [Node],
   sites: [Site],
+  length: Length,
   edit prices: Prices,
 ) -> List<Int> {
-  found = starts.map(start => search_from(start, nodes, sites, edit prices))
+  found = starts.map(start => search_from(start, nodes, sites, length, edit prices))
   best = found.min_by(search => (search.bytes.sum(), search.delay()))
     else panic("there's at least one start")
   best.times.map(time => time - best.times[0])
@@ -53,11 +59,23 @@ pub fn cheapest_times(
 
 // Starts each node as soon as its waits can be laid out.
 pub fn earliest_times(nodes: [Node], sites: [Site], edit prices: Prices) -> List<Int> {
-  Search.new(List.filled(nodes.size, 0), nodes, sites, edit prices).times
+  Search.new(List.filled(nodes.size, 0), nodes, sites, :free, edit prices).times
 }
 
-fn search_from(start: [Int], nodes: [Node], sites: [Site], edit prices: Prices) -> Search {
-  var search = Search.new(start, nodes, sites, edit prices)
+// Returns none if the waits can't be laid out.
+pub fn padding_bytes(times: [Int], nodes: [Node], sites: [Site], edit prices: Prices) -> Int? {
+  search = Search.new(times, nodes, sites, :fixed, edit prices)
+  if search.times == times { search.bytes.sum() } else { none }
+}
+
+fn search_from(
+  start: [Int],
+  nodes: [Node],
+  sites: [Site],
+  length: Length,
+  edit prices: Prices,
+) -> Search {
+  var search = Search.new(start, nodes, sites, length, edit prices)
   for _ in 0..max_rounds {
     if search.bytes.sum() == 0 { break }
     var has_improved = false
@@ -73,13 +91,19 @@ fn search_from(start: [Int], nodes: [Node], sites: [Site], edit prices: Prices) 
   search
 }
 
-fn Search.new(start: [Int], nodes: [Node], sites: [Site], edit prices: Prices) -> Search {
+fn Search.new(
+  start: [Int],
+  nodes: [Node],
+  sites: [Site],
+  length: Length,
+  edit prices: Prices,
+) -> Search {
   var outgoing = List.filled(nodes.size, List<Outlet>())
   for to, node in nodes {
     for link in node.links { outgoing[link.from].push(Outlet { to, cycles: link.cycles }) }
   }
 
-  var search = Search { nodes, sites, outgoing, times: [], bytes: [] }
+  var search = Search { nodes, sites, outgoing, times: [], bytes: [], length }
   for position, node in nodes {
     ready = node.links.map(link => search.times[link.from] + link.cycles).max() else 0
     search.times.push(max(ready, start[position]))
@@ -173,7 +197,9 @@ fn Search.undo(edit self, moved: Moved) {
 fn Search.try_shift(edit self, position: Size, cycles: Int, edit prices: Prices) -> Bool {
   delay_before = @delay()
   var moved = Moved()
-  if @shift(position, cycles, edit moved) and @new_prices(moved, edit prices) is some(priced) {
+  if @shift(position, cycles, edit moved)
+      and (@length == :free or @delay() == delay_before)
+      and @new_prices(moved, edit prices) is some(priced) {
     var saved = 0
     for changed, bytes in priced { saved += @bytes[changed] - bytes }
     if saved > 0 or (saved == 0 and @delay() < delay_before) {
