@@ -37,6 +37,8 @@
 - Without `.delay`, fewer bytes win over a shorter delay. The delay can be longer than the slowest
   route was, and a loop multiplies the difference: 200 laps of `jz` over a `tst` go from 1,401
   cycles to 1,801. With `.delay`, meeting it wins over saving bytes.
+- What `.delay` adds may go inside a counted loop of mine, which spaces out its laps, but only if
+  every route takes that loop.
 - A route of more than 10^14 cycles is refused, and so is a loop whose second lap would take that
   long, even if its count is 1.
 - Code is refused if the padding that was found doesn't fit in the 64 KiB.

@@ -2,9 +2,9 @@
 import ./assembly { Delay }
 import ./constants { Known }
 import ./delay { Prices }
-import ./program { Program }
+import ./program { Edge, Program }
 import ./region { Loop, Region }
-import ./schedule
+import ./schedule { Lengthened }
 import ./search { Site }
 import ./timeline { Timeline }
 
@@ -65,22 +65,73 @@ pub fn plan(
   shortest = min(bases[0].times[program.end], bases[1].times[program.end])
   base = bases.first_where(base => base.times[program.end] <= asked.cycles)
     else fail TooShort { asked, shortest }
-  Plan { timeline: fill(program, found, shared, base, asked.cycles, edit prices), shortest }
+  filler = Filler { program, found, sites: shared, laps: common_laps(program, found) }
+  Plan { timeline: filler.fill(base, asked.cycles, edit prices).timeline, shortest }
 }
 
-// Lengthens a timeline to `cycles`.
-fn fill(
-  program: Program,
-  found: Region,
-  sites: [Site],
-  base: Timeline,
-  cycles: Int,
-  edit prices: Prices,
-) -> Timeline {
-  surplus = cycles - base.times[program.end]
-  timeline.build(program, found, nodes => {
-    times = base.same_waits(program, nodes)
-    if nodes[0].at != program.start or surplus == 0 { return times }
-    schedule.lengthen(times, surplus, nodes, sites, edit prices).times
+// Returns how often the body of a loop runs in all, by its `djnz`, for those that every route
+// takes.
+fn common_laps(program: Program, found: Region) -> Map<Size, Int> {
+  dominators =
+    region.graph_of(program, found.incoming.flat_map(edges => edges)).dominators(program.start)
+  var laps = Map<Size, Int>()
+  var runs = List.filled(program.code.size, 1)
+  var repeats_of = Map<Edge, Int>()
+  for counted in reverse found.loops {
+    if not dominators.dominates(counted.closing.to, program.end) { continue }
+
+    // It's entered once on each lap of the loop around it, sometimes by an outer loop's jump back.
+    entered = runs[counted.closing.from]
+    repeats = entered * counted.repeats + counted.entries.sum(
+      entry => (repeats_of.get(entry.edge) else 0) * (Int(entry.repeats) - counted.repeats)
+    )
+    repeats_of[counted.closing] = repeats
+    for at in counted.members { runs[at] = entered + repeats }
+    laps[counted.closing.from] = entered + repeats
+  }
+
+  laps
+}
+
+type Filler { program: read Program, found: read Region, sites: [Site], laps: Map<Size, Int> }
+
+type Filled { timeline: Timeline, added_bytes: Int }
+
+// Lengthens a timeline to `cycles`. A wait inside a loop counts on every lap, so one may be cheaper
+// for most of that.
+fn Filler.fill(self, base: Timeline, cycles: Int, edit prices: Prices) -> Filled {
+  surplus = cycles - base.times[@program.end]
+  if surplus == 0 { return Filled { timeline: base, added_bytes: 0 } }
+
+  var options = List<(Size, Lengthened)>()
+  _ = timeline.build(@program, @found, nodes => {
+    (times, last) = (base.same_waits(@program, nodes), nodes[nodes.size - 1].at)
+    laps = if last == @program.end { 1 } else { @laps.get(last) else return times }
+    if nodes.size > 1 and laps <= surplus {
+      options.push((last, schedule.lengthen(times, surplus / laps, nodes, @sites, edit prices)))
+    }
+
+    times
+  })
+
+  (_, outside) = options.pop() else panic("the section outside the loops comes last")
+  direct = Filled {
+    timeline: @replaced(base, @program.end, outside.times),
+    added_bytes: outside.added_bytes,
+  }
+
+  (latch, inside) = options.min_by(option => option.1.added_bytes) else return direct
+  if inside.added_bytes >= direct.added_bytes { return direct }
+
+  // It's refused if that makes a lap too long, even one that's never taken.
+  rest = @fill(@replaced(base, latch, inside.times), cycles, edit prices) catch _ { return direct }
+  added_bytes = inside.added_bytes + rest.added_bytes
+  if added_bytes < direct.added_bytes { Filled { ..rest, added_bytes } } else { direct }
+}
+
+// Gives other times to the section that ends at `last`.
+fn Filler.replaced(self, base: Timeline, last: Size, times: [Int]) -> Timeline {
+  timeline.build(@program, @found, nodes => {
+    if nodes[nodes.size - 1].at == last { copy times } else { base.same_waits(@program, nodes) }
   })
 }

@@ -177,3 +177,41 @@ test "long waits cost little at the shortest delay too" (seed: u64) {
   sample = samples.lopsided(seed)
   expect held(sample.text, shortest_of(sample.text)).added_bytes <= sample.bytes
 }
+
+test "a long wait goes inside a loop, if that's where registers are spare" {
+  body = spare_for_a_moment(3)
+  region = each(
+    "a: {body} | djnz r7, a",
+    "a: {body} | djnz r7, a | djnz r6, a",
+    "a: {body} | djnz r7, a | mov r7, 3 | djnz r6, a",
+    "b: out 0, r7 | mov r7, 5 | a: {body} | djnz r7, a | djnz r6, b",
+    "b: {body} | mov r7, 2 | a: djnz r7, a | djnz r6, b",
+  )
+  count = each(1, 2, 7)
+  text = source("mov r6, {count} | mov r7, {count} | .start | nop | {region} | .end | ret")
+
+  // What doesn't divide by the laps waits outside, where 2 cycles take a byte.
+  expect held(text, 123_456_789).added_bytes <= 40 + 7 * 256 / 2
+}
+
+test "a loop's laps multiply a short wait" {
+  expect code_of("mov r1, 200 | .start | nop | a: nop | djnz r1, a | .end | ret", 1001)
+    == "mov r1, 200 | .start | nop | nop | a: nop | nop | djnz r1, a | .end | ret"
+}
+
+test "the laps that are counted are those that run" {
+  counts: List<u8> = [each(u8(1), 3), each(u8(1), 2), each(u8(1), 4)]
+  loads = List.filled_by(3, n => "mov r{n}, {counts[n]}").join(" | ")
+  reload = each("", "mov r0, 2 | ")
+  jumps = "djnz r0, a | {reload}djnz r1, a | mov r1, 3 | djnz r2, a"
+  text = source("{loads} | .start | nop | a: out 0, r0 | {jumps} | .end | ret")
+  program = assembly.parse(text).program
+  laps = common_laps(program, region.find(program))
+  expect laps.get(5) == emulator.run(emulator.load(text), 0).accesses.size
+}
+
+test "a loop that some routes skip gets none of the wait" {
+  text =
+    source(".start | mov r1, 9 | jz b | a: {spare_for_a_moment(1)} | djnz r1, a | .end | b: ret")
+  expect model.route_lengths(assembly.parse(held(text, 2000).code.text).program).keys() == [2000]
+}

@@ -98,7 +98,7 @@ fn find_wait(program: Program, until_start: Graph) -> List<Bool> {
   })
 }
 
-fn graph_of(program: Program, edges: [Edge]) -> Graph {
+pub fn graph_of(program: Program, edges: [Edge]) -> Graph {
   Graph.from_edges(program.code.size, edges.map(edge => (Int(edge.from), Int(edge.to))))
     else panic("every edge joins two instructions")
 }

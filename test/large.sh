@@ -39,3 +39,14 @@ for name in straight choices fan_in tangle nested loops slow_tangle far_spare no
   delay=$(grep -v 'can go back to .start' measured)
   grep -qxF "after:  $delay" summary || { echo "$name: $delay, but: $(cat summary)"; exit 1; }
 done
+
+# Each can also be held at its shortest delay, and at a longer one if there's room.
+for name in choices fan_in tangle nested loops slow_tangle far_spare noisy; do
+  { echo ".delay 1"; cat "$name.s"; } > held.s
+  shortest=$("$PROGRAM" balance held.s 2>&1 | sed -n 's/.*shortest delay is \(.*\) cycles/\1/p' | tr -d ,)
+  for cycles in "$shortest" "$((shortest + 20001))"; do
+    { echo ".delay $cycles"; cat "$name.s"; } > held.s
+    "$PROGRAM" balance held.s -o even.s 2> summary || { echo "$name: $(cat summary)"; exit 1; }
+    "$PROGRAM" measure even.s > measured || { echo "$name: $(head -2 measured)"; exit 1; }
+  done
+done
