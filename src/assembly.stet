@@ -12,6 +12,8 @@ pub data Listing {
   line_of: List<Size>,  // Each instruction's index in `lines`.
   labels: Map<Text, Size>,
   delay: Delay?,
+  // The instructions whose lines have no label, and just `; padding` after them.
+  padding: Set<Size>,
 }
 
 // What a `.delay` directive asks for, and its index in the lines.
@@ -42,6 +44,7 @@ type Outline {
   end: Size? = none,
   scratch: Places = places.empty(),
   delay: Delay? = none,
+  padding: Set<Size> = Set(),
 }
 
 pub fn parse(source: Str) -> Listing {
@@ -76,7 +79,14 @@ pub fn parse(source: Str) -> Listing {
     fail SyntaxError { line: none, message: mistake.message }
   }
 
-  Listing { program, lines, line_of: outline.line_of, labels: outline.labels, delay: outline.delay }
+  Listing {
+    program,
+    lines,
+    line_of: outline.line_of,
+    labels: outline.labels,
+    delay: outline.delay,
+    padding: outline.padding,
+  }
 }
 
 fn check_line_endings(source: [u8]) {
@@ -89,7 +99,8 @@ fn check_line_endings(source: [u8]) {
 }
 
 fn Outline.add_line(edit self, index: Size, line: Str) {
-  var statement = line.cut(';').0.trim()
+  (code, comment) = line.cut(';')
+  var statement = code.trim()
   while statement.cut(':') is (label, some(rest)) {
     @add_label(label.trim())
     statement = rest.trim()
@@ -98,6 +109,7 @@ fn Outline.add_line(edit self, index: Size, line: Str) {
   if statement.starts_with(".") {
     @add_directive(index, statement)
   } else if not statement.is_empty() {
+    if not code.has(':') and comment?.trim_end() == " padding" { @padding.add(@statements.size) }
     @statements.push(statement)
     @line_of.push(index)
   }
@@ -255,6 +267,20 @@ fn parse_source(word: Str) -> Source {
   if register_named(word) is some(register) { return :register(register) }
   if byte_named(word) is some(byte) { return :constant(byte) }
   fail Mistake { message: "expected r0 to r7 or a number from 0 to 255, but found '{word}'" }
+}
+
+// Returns a name for each instruction that has any. It's the one that's written last.
+pub fn names_of(labels: Map<Text, Size>) -> Map<Size, Text> {
+  Map.of_pairs(labels.map((label, at) => (at, label)))
+}
+
+// Returns the next of `pad1`, `pad2` and so on that isn't taken. `count` is the last number tried.
+pub fn new_label(taken: Map<Text, Size>, edit count: Int) -> Text {
+  loop {
+    count += 1
+    label = "pad{count}"
+    if not taken.has(label) { return label }
+  }
 }
 
 // Returns where the label is in a line that holds a jump. It's the last word before any comment.

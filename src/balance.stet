@@ -5,10 +5,12 @@ import ./fixed_delay
 import ./landing { Arrival }
 import ./liveness
 import ./measure { measure }
+import ./old_padding
 import ./places { Places }
 import ./processor { code_space }
-import ./program { Program }
-import ./promises { has_loop_of_unknown_length, is_as_asked, is_balanced }
+import ./program { Edge, Program }
+import ./promises { has_loop_of_unknown_length, has_old_padding, is_as_asked, is_as_given }
+import ./promises { is_balanced, is_balanced_form }
 import ./refusal { Refusal }
 import ./region { Exit, Region }
 import ./rewrite { Patch, Rewritten }
@@ -27,7 +29,27 @@ pub data Balanced {
   exits: List<Exit>,
 }
 
+// The positions in the result, and in a refusal, are those of the listing that was given.
 pub fn balance(listing: Listing) -> Balanced {
+  claim if succeeds { is_balanced_form(listing, result.code.text, result.delay) }
+  claim if has_loop_of_unknown_length(listing.program) and not has_old_padding(listing) { fails }
+
+  if listing.delay is none or listing.padding.is_empty() { return pad(listing) }
+
+  stripped = old_padding.take_out(listing)
+  positions = stripped.positions
+  var balanced = pad(Listing { ..stripped.listing, delay: listing.delay }) catch Refusal(refusal) {
+    fail Refusal { ..refusal, at: positions[refusal.at] }
+  }
+
+  for edit exit in balanced.exits {
+    exit.edge = Edge { ..exit.edge, from: positions[exit.edge.from], to: positions[exit.edge.to] }
+  }
+
+  balanced
+}
+
+fn pad(listing: Listing) -> Balanced {
   claim if succeeds { is_balanced(listing.program, result.code.text, result.delay) }
   claim if succeeds { is_as_asked(listing, result.delay) }
   claim if has_loop_of_unknown_length(listing.program) { fails }

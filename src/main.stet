@@ -5,7 +5,8 @@ import ./assembly { Listing }
 import ./balance as balancing
 import ./fixed_delay { TooShort }
 import ./measure as measuring
-import ./promises { always_takes, figure, has_loop_of_unknown_length, is_as_asked, is_balanced }
+import ./promises { always_takes, figure, has_loop_of_unknown_length, has_old_padding }
+import ./promises { is_as_asked, is_balanced_form }
 import ./refusal { Refusal }
 import ./region { Exit }
 import ./timeline { Spread }
@@ -14,9 +15,8 @@ import ./timing_check { Cycles }
 // The only code that's ever written is a balanced form of what was read.
 claim before write_code(_, text) {
   any read_listing(_) returned listing {
-    not has_loop_of_unknown_length(listing.program) and any delay: Cycles {
-      is_as_asked(listing, delay) and is_balanced(listing.program, text, delay)
-    }
+    (has_old_padding(listing) or not has_loop_of_unknown_length(listing.program))
+      and any delay: Cycles { is_balanced_form(listing, text, delay) }
   }
 }
 
@@ -154,7 +154,10 @@ fn carry_out(command: Command) -> u8 {
   }
 
   claim if result <= 1 {
-    any read_listing(_) returned listing { not has_loop_of_unknown_length(listing.program) }
+    any read_listing(_) returned listing {
+      (command is :balance(_, _) and has_old_padding(listing))
+        or not has_loop_of_unknown_length(listing.program)
+    }
   }
 
   claim if result == 0 and command is :balance(_, _) { write_code returned _ }

@@ -336,3 +336,82 @@ test "a .delay that's too short is refused, by its line" with scenarios {
     expect read_file("even.s") is none
   })
 }
+
+// Writes a line of padding as `balance` does.
+fn padding(instruction: Str) -> Text { "        {instruction.pad_end(23)} ; padding" }
+
+const delay_line = "; evenpath: every route from .start to .end takes"
+
+test "edited code keeps its delay, and the summary leaves out the old padding" with scenarios {
+  head = "{delay_line} 776 cycles | .delay 776 | .start |  nop"
+  countdown = "{padding("mov r1, 0")} | pad1: | {padding("djnz r1, pad1")}"
+  tail = " mov r1, 7 |  in r0, 1 ; This was an ld. | .end |  ret"
+  summary = """
+    before: every route takes 7 cycles
+    after:  every route takes 776 cycles
+    added:  5 bytes
+    spare:  769 cycles
+
+    """
+  with_tool(() => {
+    write_file("pulse.s", source("{head} | {countdown} | {padding("nop")} | {tail}"))
+    expect run_command("measure pulse.s").stdout
+      == "every route takes 777 cycles\n.delay asks for 776 cycles\n"
+    expect run_command("balance pulse.s -o pulse.s") == CommandResult { stderr: summary }
+    expect read_file("pulse.s") == source("{head} | {countdown} | {tail}")
+    expect run_command("measure pulse.s")
+      == CommandResult { stdout: "every route takes 776 cycles\n" }
+  })
+}
+
+test "jumps into old padding go back to my own labels" with scenarios {
+  head = "{delay_line} 9 cycles | .delay 9 | .scratch r7, z, c | .start"
+  region = " jz pad1 |  nop ; padding for the ADC | skip: jc fix |  inc r3 |  jmp pad2 ; No fix. | fix: ld r2, 2"
+  tail = "pad2: | {padding("tst r7")} | .end | stamp: ret | pad1: | {padding("jmp skip")}"
+  own = region.replace("pad1", "skip").replace("pad2", "stamp")
+  with_tool(() => {
+    result = run_command("balance -", input: source("{head} | {region} | {tail}"))
+    expect result.exit_code == 0 and result.stdout == source("{head} | {own} | .end | stamp: ret")
+  })
+}
+
+test "old padding that changes a value of mine is refused, by its line" with scenarios {
+  countdown = "{padding("mov r7, 80")} | pad1: | {padding("djnz r7, pad1")}"
+  text =
+    source(".delay 400 | .scratch r7 | .start | in r7, 1 | {countdown} | .end | out 4, r7 | ret")
+  command = each("balance -", "balance - -o even.s")
+  with_tool(() => {
+    expect run_command(command, input: text) == CommandResult {
+      exit_code: 3,
+      stderr: "evenpath: -:5: old padding can't be taken out: this changes a value that's in use\n",
+    }
+
+    expect read_file("even.s") is none
+  })
+}
+
+test "messages and notes give the input's lines, old padding and all" with scenarios {
+  (lines, last_line) = each(
+    (
+      "jz a | ret | .delay 9",
+      "line 6: a route leaves here and never reaches .end, so it isn't timed",
+    ),
+    ("nop | .delay 1", "evenpath: -:7: too short: the shortest delay is 2 cycles"),
+    (
+      "b: jz b | .delay 9",
+      "evenpath: -:6: loop of unknown length: it doesn't end with a djnz that jumps back",
+    ),
+  )
+  text =
+    source(".start | nop | pad1: | {padding("nop")} | {padding("nop")} | {lines} | .end | a: ret")
+  with_tool(() => {
+    expect run_command("balance -", input: text).stderr.lines().last() == last_line
+  })
+}
+
+test "without .delay, old padding stays" with scenarios {
+  text = source(".start | nop | {padding("out 0, r1")} | .end | ret")
+  with_tool(() => {
+    expect run_command("balance -", input: text).stdout == "{delay_line} 5 cycles\n{text}"
+  })
+}

@@ -196,11 +196,36 @@ pub spec fn is_as_asked(listing: Listing, delay: Int) -> Bool {
   if listing.delay is some(asked) { delay == asked.cycles } else { true }
 }
 
-// All that `balance` promises of the text that it writes.
+// Returns true if `balance` takes the instruction out before it begins.
+pub spec fn is_old_padding(listing: Listing, at: Size) -> Bool {
+  listing.delay is not none and listing.padding.has(at)
+}
+
+pub spec fn has_old_padding(listing: Listing) -> Bool {
+  listing.delay is not none and listing.padding.size > 0
+}
+
+// Returns true if the program is the file's, old padding and all. Only a mark that's on old padding
+// may have moved.
+pub spec fn is_as_given(listing: Listing, program: Program) -> Bool {
+  program.code == listing.program.code
+    and program.scratch == listing.program.scratch
+    and (program.start == listing.program.start or is_old_padding(listing, listing.program.start))
+    and (program.end == listing.program.end or is_old_padding(listing, listing.program.end))
+}
+
 pub spec fn is_balanced(original: Program, text: Str, delay: Int) -> Bool {
   states_delay(text, delay)
     and assembly.parse(text) returns padded
     and padded.program.bytes() <= 65_536
     and always_takes(padded.program, delay)
+    and not has_loop_of_unknown_length(padded.program)
     and does_the_same(original, padded.program)
+}
+
+// All that `balance` promises of the text that it writes.
+pub spec fn is_balanced_form(listing: Listing, text: Str, delay: Int) -> Bool {
+  is_as_asked(listing, delay) and any given: Program {
+    is_as_given(listing, given) and is_balanced(given, text, delay)
+  }
 }

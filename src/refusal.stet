@@ -12,6 +12,10 @@ pub table Reason      | message: Str {
   too_slow            | "a route takes more than 100,000,000,000,000 cycles"
   lap_too_slow        | "another lap of this loop would take more than 100,000,000,000,000 cycles"
   no_room             | "the padding doesn't fit in 64 KiB, and needs most room here (.scratch may help)"
+  padding_has_access  | "old padding can't be taken out: this touches memory or a port"
+  padding_is_used     | "old padding can't be taken out: this changes a value that's in use"
+  padding_steers      | "old padding can't be taken out: this decides where your code goes next"
+  padding_is_marked   | "old padding can't be taken out: its mark can't pass to the next instruction"
   padding_may_not_end | "old padding can't be taken out: this loop may never end"
 }
 

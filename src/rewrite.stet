@@ -16,6 +16,7 @@ pub data Rewritten { text: Text, origins: List<Origin> }
 
 type Writer {
   listing: read Listing,
+  names: Map<Size, Text>,  // The label that padding has to use for an instruction, if it matters.
   text: Text = "",
   origins: List<Origin> = [],
   labels_made: Int = 0,
@@ -24,7 +25,10 @@ type Writer {
 const heading = "; evenpath: every route from .start to .end takes "
 
 pub fn apply(listing: Listing, patches: [Patch], delay_cycles: Int) -> Rewritten {
-  var writer = Writer { listing }
+  // Once a jump leads into padding, its own label is lost. With `.delay`, the next run has to write
+  // the same text without knowing it.
+  names = if listing.delay is none { Map<Size, Text>() } else { assembly.names_of(listing.labels) }
+  var writer = Writer { listing, names }
   writer.text.add("{heading}{delay_cycles.with_noun("cycle", "cycles")}\n")
 
   var lines = listing.lines, labels = List<RungLabels>(), patch_before = Map<Size, Size>()
@@ -81,20 +85,15 @@ fn Writer.label_rungs(edit self, patch: Patch) -> RungLabels {
   if patch.landing.rejoin > 0 { labels[patch.landing.rejoin] = @new_label() }
   for arrival in patch.arrivals {
     if not arrival.edge.is_taken { continue }
-    labels[0] = assembly.target_of(@listing.lines[@listing.line_of[arrival.edge.from]])
+    labels[0] = @names.get(patch.at)
+      else assembly.target_of(@listing.lines[@listing.line_of[arrival.edge.from]])
     if not labels.has(arrival.wait) { labels[arrival.wait] = @new_label() }
   }
 
   labels
 }
 
-fn Writer.new_label(edit self) -> Text {
-  loop {
-    @labels_made += 1
-    label = "pad{@labels_made}"
-    if not @listing.labels.has(label) { return label }
-  }
-}
+fn Writer.new_label(edit self) -> Text { assembly.new_label(@listing.labels, edit @labels_made) }
 
 fn Writer.add_ladder(edit self, patch: Patch, ladder: Ladder, labels: RungLabels) {
   for rung, wait in ladder.rungs {

@@ -8,7 +8,8 @@ import ./program { Program }
 import ./promises { Steps, can_follow, does_the_same, events, history, returned_values }
 
 // The original instruction that a padded program's instruction is a copy of, or is padding before.
-pub data Origin { at: Size, is_padding: Bool }
+// One that nothing leads to, as old padding may be, has no origin to fit.
+pub data Origin { at: Size, is_padding: Bool, can_run: Bool = true }
 
 pub data Evidence {
   origins: List<Origin>,  // For each instruction of the padded program.
@@ -93,6 +94,7 @@ pub fn behaves_alike(original: Program, padded: Program, evidence: Evidence) -> 
   padded.scratch == original.scratch
     and evidence.origins.first() is some(entry)
     and entry.at == 0
+    and entry.can_run
     and (every at in 0..original.code.size { covers_all_uses(original, evidence.live, at) })
     and (every at in 0..padded.code.size { fits_its_origin(original, padded, evidence, at) })
 }
@@ -119,6 +121,7 @@ fn fits_its_origin(original: Program, padded: Program, evidence: Evidence, at: S
   require evidence.origins.size == padded.code.size, evidence.live.size == original.code.size
 
   (instruction, origin) = (padded.code[at], evidence.origins[at])
+  if not origin.can_run { return true }
   own = original.code.get(origin.at) else return false
   if (at == padded.start) != (origin.at == original.start and not origin.is_padding) {
     return false
@@ -153,7 +156,7 @@ fn is_harmless(instruction: Instruction, live: Places) -> Bool {
 // Returns true unless there's a next instruction, and it has the wrong origin.
 fn leads_to(origins: [Origin], next: Int?, expected: Int?) -> Bool {
   at = next else return true
-  origins.get(at) is some(origin) and expected == origin.at
+  origins.get(at) is some(origin) and origin.can_run and expected == origin.at
 }
 
 fn without_target(instruction: Instruction) -> Instruction {

@@ -41,3 +41,12 @@ test "the user's instructions, jumps and marks have to stay as they were" {
 test "the scratch registers have to stay as they were" {
   expect not accepts(".scratch r2 | {with_padding("nop")}", 1)
 }
+
+test "evidence can't hide that an instruction runs" {
+  (original, padded) =
+    (program_of(original_lines), program_of(".scratch r1, c | {with_padding("swap r2")}"))
+  var origins = List.filled_by(original.code.size, at => Origin { at, is_padding: false })
+  origins.insert(1, Origin { at: 1, is_padding: true, can_run: false })
+  origins[0].can_run = each(true, false)
+  expect not behaves_alike(original, padded, Evidence { origins, live: liveness.find(original) })
+}

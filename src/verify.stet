@@ -25,6 +25,7 @@ pub fn passes(original: Program, code: Rewritten, delay: Cycles) -> Bool {
   if not is_right { return false }
 
   proof timing_check.delay_is_exact(padded, timing, delay)
+  proof timing_check.loops_are_counted(padded, timing, delay, :exactly)
   proof timed_padding_finishes(padded, timing, code, delay)
   proof value_check.behavior_is_kept(original, padded, values, step_limit)
   true

@@ -4,6 +4,7 @@ part of value_check
 
 spec fn corresponds(evidence: Evidence, now: State, before: State) -> Bool {
   0 <= now.at < evidence.origins.size
+    and evidence.origins[now.at].can_run
     and evidence.origins[now.at].at == before.at
     and before.at < evidence.live.size
     and now.accesses == before.accesses

@@ -1,0 +1,208 @@
+// Takes the old padding out of a listing, unless that could change what the firmware does.
+import ./assembly { Listing }
+import ./countdowns
+import ./finish_check
+import ./landing { is_fallen_into }
+import ./liveness
+import ./processor { place_count }
+import ./program { Edge, Program }
+import ./promises { does_the_same, is_as_given }
+import ./refusal { Refusal }
+import ./region { graph_of }
+import ./value_check { Origin }
+
+pub data Stripped {
+  listing: Listing,
+  positions: List<Size>,  // Where each of its instructions was in the given program.
+  given: Program,         // With each mark on the instruction that now has it.
+}
+
+// Where the old padding leads. The user's own instructions are numbered as they will be without it.
+type Survey {
+  listing: read Listing,
+  positions: List<Size>,  // For each own instruction.
+  next_own: List<Size>,   // For each position, the first own instruction at or after it.
+  leads_to: List<Int?>,   // For each position, an own instruction that can be the first to follow.
+  entries: List<Int>,     // The positions that the caller and the own instructions lead to.
+  can_run: List<Bool>,    // For each position, whether those lead there.
+  edges: List<Edge>,      // Those that leave padding that can run.
+}
+
+pub fn take_out(listing: Listing) -> Stripped {
+  require listing.delay is not none
+
+  claim if succeeds {
+    is_as_given(listing, result.given) and does_the_same(result.listing.program, result.given)
+  }
+
+  program = listing.program
+  survey = Survey.new(listing)
+  survey.check_instructions()
+  levels = countdowns.find(program, survey.edges)
+  survey.check_routes()
+  given = Program {
+    ..program,
+    start: survey.moved_mark(program.start, other: program.end),
+    end: survey.moved_mark(program.end, other: program.start),
+  }
+
+  own = assembly.parse(survey.own_text()) catch _ { panic("what's left is still a program") }
+  evidence = value_check.Evidence { origins: survey.origins(), live: liveness.find(own.program) }
+  check_values(program, evidence)
+  is_right = value_check.behaves_alike(own.program, given, evidence)
+    and finish_check.always_descends(given, evidence.origins, levels)
+  if not is_right { panic("the code without old padding failed its check") }
+
+  proof finish_check.descent_finishes(given, evidence.origins, levels)
+  proof value_check.behavior_is_kept(
+    own.program,
+    given,
+    evidence,
+    finish_check.ceiling(levels.size),
+  )
+  Stripped { listing: own, positions: survey.positions, given }
+}
+
+fn Survey.new(listing: Listing) -> Survey {
+  program = listing.program
+  var positions = List<Size>(), next_own = List<Size>()
+  var entries: List<Int> = [0], edges = List<Edge>()
+  for at in 0..program.code.size {
+    next_own.push(positions.size)
+    if listing.padding.has(at) {
+      edges.append(program.edges_from(at))
+    } else {
+      positions.push(at)
+      for edge in program.edges_from(at) { entries.push(edge.to) }
+    }
+  }
+
+  routes = graph_of(program, edges)
+  leads_to = routes.first_goal(positions.map(at => Int(at)))
+  can_run = routes.reached(entries)
+  edges.retain(edge => can_run[edge.from])
+  Survey { listing, positions, next_own, leads_to, entries, can_run, edges }
+}
+
+fn Survey.check_instructions(self) {
+  for at in @listing.padding {
+    match @listing.program.code[at] {
+      :load(_, _, _) | :store(_, _, _) => fail Refusal { reason: :padding_has_access, at }
+      :ret if @can_run[at] => fail Refusal { reason: :padding_steers, at }
+      else => {}
+    }
+  }
+}
+
+// Padding has to lead to just one instruction. If code falls into it, that has to be the next.
+fn Survey.check_routes(self) {
+  if @edges.first_where(edge => @leads_to[edge.from] != @leads_to[edge.to]) is some(edge) {
+    fail Refusal { reason: :padding_steers, at: edge.from }
+  }
+
+  program = @listing.program
+  for at in @listing.padding {
+    is_first = at == 0 or not @listing.padding.has(at - 1)
+    if is_first and is_fallen_into(program, at) and @leads_to[at] != @next_own[at] {
+      jump = program.code[at..].find_where(instruction => instruction is :jump(:always, _))
+        else panic("only a jump can lead it elsewhere")
+      fail Refusal { reason: :padding_steers, at: at + jump }
+    }
+  }
+}
+
+// A mark on padding passes to the next own instruction, if every way there passes it just once.
+fn Survey.moved_mark(self, mark: Size, other: Size) -> Size {
+  claim if succeeds { result == mark or @listing.padding.has(mark) }
+
+  if not @listing.padding.has(mark) { return mark }
+
+  (program, own) = (@listing.program, @next_own[mark])
+  up_to_mark = graph_of(program, @edges.filter(edge => edge.from != mark))
+  can_pass = @can_run[mark]
+    and @leads_to[mark] == own
+    and @next_own[other] != own
+    and not up_to_mark.reached(@entries)[@positions[own]]
+    and not up_to_mark.reached(program.edges_from(mark).map(edge => Int(edge.to)))[mark]
+  if not can_pass { fail Refusal { reason: :padding_is_marked, at: mark } }
+  @positions[own]
+}
+
+fn Survey.destination(self, at: Size) -> Size {
+  @leads_to[at] else panic("padding that can run has been found to finish")
+}
+
+fn Survey.origins(self) -> List<Origin> {
+  List.filled_by(@listing.program.code.size, at => {
+    is_padding = @listing.padding.has(at)
+    if is_padding and not @can_run[at] {
+      return Origin { at: 0, is_padding: false, can_run: false }
+    }
+
+    Origin { at: @destination(at), is_padding }
+  })
+}
+
+fn check_values(program: Program, evidence: value_check.Evidence) {
+  for at, origin in evidence.origins {
+    if not origin.is_padding { continue }
+    for place in 0..place_count {
+      if program.code[at].writes(place) and evidence.live[origin.at].has(place) {
+        fail Refusal { reason: :padding_is_used, at }
+      }
+    }
+  }
+}
+
+// Returns the name if the line has just a label such as `pad1:`.
+fn padding_label(line: Str) -> Str? {
+  name = (try line.trim().strip_suffix(":")).trim_end()
+  digits = try name.strip_prefix("pad")
+  if not digits.is_empty() and digits.bytes.all(byte => byte.is_digit()) { name } else { none }
+}
+
+fn Survey.own_text(self) -> Text {
+  var dropped_lines = Set<Size>(), dropped_labels = Set<Text>()
+  for at in @listing.padding {
+    index = @listing.line_of[at]
+    dropped_lines.add(index)
+    if index > 0 and padding_label(@listing.lines[index - 1]) is some(name) {
+      dropped_lines.add(index - 1)
+      dropped_labels.add(name)
+    }
+  }
+
+  // A label of the user's that was on padding now belongs to the next own instruction.
+  var labels = Map<Text, Size>()
+  for label, at in @listing.labels {
+    if not dropped_labels.has(label) { labels[label] = @next_own.get(at) else @positions.size }
+  }
+
+  var text = ""
+  for index, line in @retargeted_lines(labels) {
+    if not dropped_lines.has(index) { text.add("{line}\n") }
+  }
+
+  text
+}
+
+// Sends each jump into padding to where that led. If that has no label, its line gets one above it.
+fn Survey.retargeted_lines(self, labels: Map<Text, Size>) -> List<Text> {
+  var lines = @listing.lines, names = assembly.names_of(labels), labels_made = 0
+  for at in @positions {
+    :jump(_, target) = @listing.program.code[at] else continue
+    (index, own) = (@listing.line_of[at], @destination(target))
+    if labels.get(assembly.target_of(@listing.lines[index])) == own { continue }
+
+    if not names.has(own) { names[own] = assembly.new_label(labels, edit labels_made) }
+    lines[index] = assembly.with_target(lines[index], names.get(own) else panic("it has one now"))
+  }
+
+  for own, name in names {
+    if labels.has(name) { continue }
+    edit line = lines[@listing.line_of[@positions[own]]]
+    line = "{name}:\n{line}"
+  }
+
+  lines
+}
