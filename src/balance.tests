@@ -274,3 +274,70 @@ test "the example gives the figures in README.md" {
   expect result.delay == 253 and result.added_bytes == 9
   expect model.route_lengths(assembly.parse(result.code.text).program).keys() == [253]
 }
+
+// Balances the text with a `.delay` that's a little more than it would take without one.
+fn held(text: Str, more: Int) -> Balanced {
+  balance(assembly.parse(".delay {balance(assembly.parse(text)).delay + more}\n{text}"))
+}
+
+fn check_same_again(once: Balanced) {
+  twice = balance(assembly.parse(once.code.text))
+  expect twice.code.text == once.code.text
+  expect twice.before == once.before and twice.added_bytes == once.added_bytes
+  expect twice.spare_cycles == once.spare_cycles
+}
+
+test "with .delay, balancing again gives the same text" (seed: u64, size: BlockSize, more: u16) {
+  plain = samples.firmware(seed, size)
+  for text in [plain, samples.restyled(plain, seed)] {
+    check_same_again(held(text, 0))
+    check_same_again(held(text, more))
+  }
+}
+
+test "the delay that code got without .delay can be kept" (seed: u64, size: BlockSize) {
+  once = balance(assembly.parse(samples.firmware(seed, size)))
+  kept = balance(assembly.parse("{once.code.text}.delay {once.delay}\n"))
+  expect kept.before == once.before and kept.added_bytes == once.added_bytes
+}
+
+test "edited firmware is refused, or keeps its delay and does what it did" {
+  set_time_limit(120s)
+  var accepted = 0, refused = 0
+  for seed in u64(0)..1500 {
+    once = held(samples.firmware(seed, 6), 900)
+    text = samples.edited(once.code.text, seed)
+    listing = assembly.parse(text) catch _ { continue }
+    if listing.delay is none { continue }
+    twice = balance(listing) catch e {
+      if e is Refusal(refusal) and refusal.reason.message.contains("old padding") {
+        expect listing.padding.has(refusal.at)
+        refused += 1
+      }
+
+      continue
+    }
+
+    // An edit can make the wait spin forever.
+    emulator.check_alike(text, twice.code.text, once.delay, max_steps: 200)
+    check_same_again(twice)
+    accepted += 1
+  }
+
+  expect accepted > 500 and refused > 100
+}
+
+// `balance` panics if taking the padding out fails the proved checks.
+test "an edited tangle is balanced or refused" {
+  var accepted = 0
+  for seed in u64(0)..6000 {
+    once = held(samples.tangle(seed), Int(seed % 40)) catch _ { continue }
+    check_same_again(once)
+    listing = assembly.parse(samples.edited(once.code.text, seed)) catch _ { continue }
+    if listing.delay is none { continue }
+    check_same_again(balance(listing) catch _ { continue })
+    accepted += 1
+  }
+
+  expect accepted > 200
+}

@@ -2,7 +2,7 @@
 // the parser or the processor can't be in here too. It expects text that has no mistakes.
 import random
 
-data Statement { name: Text, operands: List<Text> }
+data Statement { name: Text, operands: List<Text>, is_padding: Bool }
 
 pub data Routine {
   statements: List<Statement> = [],
@@ -27,7 +27,10 @@ pub fn load(text: Str) -> Routine {
       ".end" => routine.end = routine.statements.size
       ".scratch" => routine.scratch.append(words[1..].map(word => word.lower_ascii()))
       ".delay" => {}
-      else => routine.statements.push(Statement { name, operands: words[1..] })
+      else => {
+        is_padding = pieces.size == 1 and line.cut(';').1 == " padding"
+        routine.statements.push(Statement { name, operands: words[1..], is_padding })
+      }
     }
   }
 
@@ -126,15 +129,17 @@ pub fn Machine.step(edit self, routine: Routine, answer: Int) {
 // What the world sees of a run, and the cycles from each latest start mark to the next end mark.
 pub data Run { accesses: List<Text> = [], returned: List<Int> = [], delays: List<Int> = [] }
 
-// Runs until ret, the fifth end mark or the twentieth pulse. Each load gets a random byte.
-pub fn run(routine: Routine, seed: u64) -> Run {
+// Runs until ret, the fifth end mark or the twentieth pulse. Each load gets a random byte. Code
+// that may spin forever needs `max_steps`, which leaves out padding.
+pub fn run(routine: Routine, seed: u64, max_steps: Int? = none) -> Run {
   var rng = random.new(seed), machine = Machine { values: Map() }
   for name in place_names {
     machine.values[name] = rng.below(2) * if name is "z" | "c" { 1 } else { rng.below(256) }
   }
 
-  var seen = Run {}, started: Int? = none, pulses = 0, ends = 0
-  while ends < 5 and pulses < 20 {
+  var seen = Run {}, started: Int? = none, pulses = 0, ends = 0, steps = 0
+  while ends < 5 and pulses < 20 and steps != max_steps {
+    if not routine.statements[machine.at].is_padding { steps += 1 }
     if machine.at == routine.start {
       started = machine.cycles
       pulses += 1
@@ -162,10 +167,10 @@ pub fn run(routine: Routine, seed: u64) -> Run {
 }
 
 // Checks that the padded text does what the original does, and always has that delay.
-pub fn check_alike(original_text: Str, padded_text: Str, delay: Int) {
+pub fn check_alike(original_text: Str, padded_text: Str, delay: Int, max_steps: Int? = none) {
   (original, padded) = (load(original_text), load(padded_text))
   for inputs in u64(0)..10 {
-    (before, after) = (run(original, inputs), run(padded, inputs))
+    (before, after) = (run(original, inputs, max_steps), run(padded, inputs, max_steps))
     expect after.accesses == before.accesses and after.returned == before.returned
     expect after.delays == before.delays.map(_ => delay)
   }

@@ -209,3 +209,30 @@ pub fn tangle(seed: u64) -> Text {
 
   author.lines.join("\n")
 }
+
+// Makes a few careless edits to balanced code, to its padding as much as to the rest.
+pub fn edited(text: Str, seed: u64) -> Text {
+  var author = Author { rng: random.new(seed) }
+  var lines: List<Text> = text.lines().map(line => "{line}")
+  labels = lines.filter_map(line => if line.has(':') and line[0] != ';' {
+    "{line.cut(':').0}"
+  } else {
+    none
+  })
+
+  for _ in 0..author.rng.between(1, 3) {
+    at = author.rng.below(lines.size)
+    match author.rng.below(6) {
+      0 => _ = lines.remove(at)
+      1 => lines.swap(at, min(at + 1, lines.size - 1))
+      2 => lines[at] = "{lines[at]} ; padding"
+      3 => lines.insert(at, "jc {labels[author.rng.below(labels.size)]}")
+      else => {
+        author.add_plain()
+        lines.insert(at, author.lines.pop() else panic("one was just added"))
+      }
+    }
+  }
+
+  lines.join("\n") + "\n"
+}

@@ -40,7 +40,7 @@ for name in straight choices fan_in tangle nested loops slow_tangle far_spare no
   grep -qxF "after:  $delay" summary || { echo "$name: $delay, but: $(cat summary)"; exit 1; }
 done
 
-# Each can also be held at its shortest delay, and at a longer one if there's room.
+# Each can also be held at its shortest delay, and at a longer one, and then stays the same.
 for name in choices fan_in tangle nested loops slow_tangle far_spare noisy; do
   { echo ".delay 1"; cat "$name.s"; } > held.s
   shortest=$("$PROGRAM" balance held.s 2>&1 | sed -n 's/.*shortest delay is \(.*\) cycles/\1/p' | tr -d ,)
@@ -48,5 +48,6 @@ for name in choices fan_in tangle nested loops slow_tangle far_spare noisy; do
     { echo ".delay $cycles"; cat "$name.s"; } > held.s
     "$PROGRAM" balance held.s -o even.s 2> summary || { echo "$name: $(cat summary)"; exit 1; }
     "$PROGRAM" measure even.s > measured || { echo "$name: $(head -2 measured)"; exit 1; }
+    "$PROGRAM" balance even.s 2> summary | cmp -s - even.s || { echo "$name changed"; exit 1; }
   done
 done
