@@ -53,6 +53,7 @@
 - Added instructions end with `; padding`, and added labels are `pad1`, `pad2` and so on, skipping
   any that are taken. Padding that needs a jump of its own goes at the end of the file.
 - Old padding counts as my code for `measure`, and in a file without `.delay`.
+- With `.delay`, `balance` accepts a file that's only over 64 KiB because of its old padding.
 - Blanks after `; padding`, or around a label such as `pad1:`, don't stop it being old padding.
 - Old padding is also refused if it returns, chooses between my instructions, takes code that falls
   into it anywhere but to my next instruction, or has a loop that `djnz` isn't sure to end. If

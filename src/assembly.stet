@@ -47,8 +47,11 @@ type Outline {
   padding: Set<Size> = Set(),
 }
 
-pub fn parse(source: Str) -> Listing {
-  claim if succeeds { result.program.bytes() <= 65_536 }
+// Old padding needs no room in a file that's to be balanced with `.delay`, since it's taken out.
+pub fn parse(source: Str, is_to_balance: Bool = false) -> Listing {
+  claim if succeeds and not (is_to_balance and result.delay is not none) {
+    result.program.bytes() <= 65_536
+  }
 
   // Editors disagree on whether a CR by itself ends a line, so it could hide an instruction.
   claim if succeeds {
@@ -75,7 +78,7 @@ pub fn parse(source: Str) -> Listing {
     code.push(instruction)
   }
 
-  program = outline.program(code) catch mistake {
+  program = outline.program(code, is_to_balance) catch mistake {
     fail SyntaxError { line: none, message: mistake.message }
   }
 
@@ -145,7 +148,7 @@ fn Outline.add_directive(edit self, index: Size, statement: Str) {
   }
 }
 
-fn Outline.program(self, take code: List<Instruction>) -> Program {
+fn Outline.program(self, take code: List<Instruction>, is_to_balance: Bool) -> Program {
   start = @start else fail Mistake { message: "there's no .start mark" }
   end = @end else fail Mistake { message: "there's no .end mark" }
   if max(start, end) >= code.size {
@@ -161,8 +164,13 @@ fn Outline.program(self, take code: List<Instruction>) -> Program {
   }
 
   program = Program { code, start, end, scratch: @scratch }
-  if program.bytes() > code_space {
-    fail Mistake { message: "the code takes {program.bytes()} bytes, and only {code_space} fit" }
+  var bytes = program.bytes()
+  if is_to_balance and @delay is not none {
+    for at in @padding { bytes -= program.code[at].bytes() }
+  }
+
+  if bytes > code_space {
+    fail Mistake { message: "the code takes {bytes} bytes, and only {code_space} fit" }
   }
 
   program

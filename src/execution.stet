@@ -14,7 +14,7 @@ pub data World { values: Values, answers: List<u8> }
 
 // Runs one instruction. A program that has got to `ret` stays there.
 pub spec fn step(code: [Instruction], world: World, state: State) -> State {
-  if not 0 <= state.at < min(code.size, processor.code_space) { return state }
+  if not 0 <= state.at < min(code.size, Size.max_items()) { return state }
   instruction = code[state.at]
   is_taken = instruction.is_taken(state.values)
   next = instruction.successor(state.at, is_taken) else return state

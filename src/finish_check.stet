@@ -6,7 +6,7 @@
 part proofs/finish
 
 import ./execution { State, World, run, step }
-import ./processor { Instruction, Register, Values, code_space }
+import ./processor { Instruction, Register, Values }
 import ./program { Program }
 import ./promises { Steps }
 import ./value_check { Origin, is_in_padding, padding_finishes }
@@ -37,15 +37,12 @@ pub proof fn descent_finishes(program: Program, origins: [Origin], levels: [Leve
 
 pub fn always_descends(program: Program, origins: [Origin], levels: [Level]) -> Bool {
   size = program.code.size
-  size <= code_space
-    and origins.size == size
-    and (levels.all(level => level.size == size))
-    and every at in 0..size {
-      not origins[at].is_padding
-        or (program.code[at] != :ret
-          and descends(program, levels, at, false)
-          and descends(program, levels, at, true))
-    }
+  origins.size == size and (levels.all(level => level.size == size)) and every at in 0..size {
+    not origins[at].is_padding
+      or (program.code[at] != :ret
+        and descends(program, levels, at, false)
+        and descends(program, levels, at, true))
+  }
 }
 
 // Returns true if one digit falls along the edge, and those before it stay the same.

@@ -14,7 +14,7 @@ import ./timing_check { Cycles }
 
 // The only code that's ever written is a balanced form of what was read.
 claim before write_code(_, text) {
-  any read_listing(_) returned listing {
+  any read_listing(_, _) returned listing {
     (has_old_padding(listing) or not has_loop_of_unknown_length(listing.program))
       and any delay: Cycles { is_balanced_form(listing, text, delay) }
   }
@@ -49,7 +49,7 @@ fn place_in(file: cli.FileOrDash, line: Size?) -> Text {
   if line is some(index) { "{file.text()}:{index + 1}" } else { file.text() }
 }
 
-fn read_listing(file: cli.FileOrDash) -> Listing {
+fn read_listing(file: cli.FileOrDash, is_to_balance: Bool) -> Listing {
   claim never uses files except [files.read]
 
   bytes = io.reader_or_stdin(file.path()).read_all() catch e {
@@ -58,7 +58,7 @@ fn read_listing(file: cli.FileOrDash) -> Listing {
 
   source = bytes.utf8()
     else fail Failure { outcome: :bad_input, message: "{file.text()}: it isn't UTF-8 text" }
-  assembly.parse(source) catch e {
+  assembly.parse(source, is_to_balance) catch e {
     fail Failure { outcome: :bad_input, message: "{place_in(file, e.line)}: {e.message}" }
   }
 }
@@ -99,7 +99,7 @@ fn describe_exits(listing: Listing, exits: [Exit]) -> List<Text> {
 }
 
 fn measure(file: cli.FileOrDash) -> Outcome {
-  listing = read_listing(file)
+  listing = read_listing(file, is_to_balance: false)
   found = region.find(listing.program) catch e { fail refused(file, listing, e) }
   spread = measuring.measure(listing.program, found) catch e { fail refused(file, listing, e) }
   print("{describe_spread(spread)}\n")
@@ -114,7 +114,7 @@ fn measure(file: cli.FileOrDash) -> Outcome {
 }
 
 fn balance(file: cli.FileOrDash, out: cli.File?) -> Outcome {
-  listing = read_listing(file)
+  listing = read_listing(file, is_to_balance: true)
   balanced = balancing.balance(listing) catch e {
     fail match e {
       Refusal(refusal) => refused(file, listing, refusal)
@@ -142,7 +142,7 @@ fn balance(file: cli.FileOrDash, out: cli.File?) -> Outcome {
 fn carry_out(command: Command) -> u8 {
   // A build can rely on `measure` exiting with 0, and on the delay that it then prints.
   claim if result == 0 and command is :measure(_) {
-    any read_listing(_) returned listing {
+    any read_listing(_, _) returned listing {
       any print(line) returned _ {
         any delay: Cycles {
           always_takes(listing.program, delay)
@@ -154,7 +154,7 @@ fn carry_out(command: Command) -> u8 {
   }
 
   claim if result <= 1 {
-    any read_listing(_) returned listing {
+    any read_listing(_, _) returned listing {
       (command is :balance(_, _) and has_old_padding(listing))
         or not has_loop_of_unknown_length(listing.program)
     }

@@ -415,3 +415,20 @@ test "without .delay, old padding stays" with scenarios {
     expect run_command("balance -", input: text).stdout == "{delay_line} 5 cycles\n{text}"
   })
 }
+
+test "old padding needs no room, but only if it's about to be taken out" with scenarios {
+  stale = "nop ; padding | ".repeat(65_536)
+  text = source(".start | nop | {stale}.end | ret")
+  too_big = CommandResult {
+    exit_code: 2,
+    stderr: "evenpath: -: the code takes 65538 bytes, and only 65536 fit\n",
+  }
+
+  with_tool(() => {
+    expect run_command("balance -", input: "{text}.delay 1").stdout
+      == source("{delay_line} 1 cycle | .start | nop | .end | ret | .delay 1")
+    expect run_command("measure -", input: "{text}.delay 1") == too_big
+    expect run_command("balance -", input: text) == too_big
+    expect run_command("balance -", input: "{text.replace("; padding", "")}.delay 1") == too_big
+  })
+}

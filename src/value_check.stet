@@ -3,7 +3,7 @@ part proofs/values
 
 import ./execution { State, World, run, step }
 import ./places { Places }
-import ./processor { Instruction, Place, code_space, place_count }
+import ./processor { Instruction, Place, place_count }
 import ./program { Program }
 import ./promises { Steps, can_follow, does_the_same, events, history, returned_values }
 
@@ -90,7 +90,6 @@ pub fn behaves_alike(original: Program, padded: Program, evidence: Evidence) -> 
     return false
   }
 
-  if max(original.code.size, padded.code.size) > code_space { return false }
   padded.scratch == original.scratch
     and evidence.origins.first() is some(entry)
     and entry.at == 0
