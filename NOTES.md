@@ -48,8 +48,8 @@
 - The marks have to be on different instructions, and the start mark can't be inside a loop that
   comes back to it without passing the wait or the end mark, even a counted one.
 - Code outside the marks that jumps into the region runs the padding that it meets there. With
-  `.delay`, it may also run padding that it falls into, where a wait is too short for a jump. It
-  doesn't if that would bring another count to a loop, so a route can't wait 1 or 2 cycles there.
+  `.delay`, it may also run padding that it falls into, where a wait is too short for a jump. If
+  that would bring another count to a loop, it gets a jump over the padding instead.
 - Added instructions end with `; padding`, and added labels are `pad1`, `pad2` and so on, skipping
   any that are taken. Padding that needs a jump of its own goes at the end of the file.
 - Old padding counts as my code for `measure`, and in a file without `.delay`.

@@ -12,17 +12,20 @@ import ./timeline { Timeline }
 pub data Plan { timeline: Timeline, shortest: Int }
 pub data TooShort { asked: Delay, shortest: Int }
 
-// Lets untimed code run the padding that it falls into, so that a timed route can always wait a
-// cycle or two in front of the end.
+// Lets untimed code run the padding that it falls into, so that only a timed route that falls in
+// can stop another from waiting a cycle or two.
 pub fn shared_sites(program: Program, found: Region, sites: [Site]) -> List<Site> {
   var shared = copy sites
-  for at, edges in found.incoming { shared[at].can_share = edges.all(edge => edge.is_taken) }
+  for at, edges in found.incoming {
+    if edges.all(edge => edge.is_taken) { shared[at].last_resort = :run_padding }
+  }
 
   // If it brought another count to the padding in front of a loop, the loop's would be unknown.
   known = constants.find(program)
   for counted in found.loops {
-    if not falls_in_with_count(program, known, counted) {
-      shared[counted.closing.to].can_share = false
+    edit site = shared[counted.closing.to]
+    if site.last_resort is not none and not falls_in_with_count(program, known, counted) {
+      site.last_resort = :jump_over
     }
   }
 
@@ -44,7 +47,7 @@ pub fn plan(
 ) -> Plan {
   // Hurrying one loop can slow what's around it, so the shortest delay may be the one that the code
   // gets without `.delay`. Either schedule may be refused as too slow when the other isn't.
-  unshared = shared.map(site => Site { ..site, can_share: false })
+  unshared = shared.map(site => Site { ..site, last_resort: none })
   usual: Timeline? = timeline.build(
     program,
     found,

@@ -50,16 +50,23 @@ test "padding may come before the first instruction" {
     == "pad1: | nop | a: .end | in r0, 0 | .start | jmp pad1"
 }
 
-test "untimed code only shares the padding in front of a loop if it brings the same count" {
-  // The routes get to the loop after 3 and 5 cycles, and it takes 11. Unless the padding is
-  // shared, each needs 3 more for a jump back.
-  (outside, shortest) = each(("nop", 16), ("mov r1, 4", 16), ("mov r1, 5", 19), ("in r1, 0", 19))
+test "untimed code jumps over the padding in front of a loop, if it brings another count" {
+  // The routes get to the loop after 3 and 5 cycles, and it takes 11.
+  (outside, bytes) = each(("nop", 2), ("mov r1, 4", 2), ("mov r1, 5", 5), ("in r1, 0", 5))
   region = "jz lap | jmp lap | other: {outside} | lap: djnz r1, lap"
   text = source("mov r1, 4 | jc other | .start | {region} | .end | ret")
-  expect shortest_of(text) == shortest
-  for cycles in shortest..shortest + 5 {
-    emulator.check_alike(text, held(text, cycles).code.text, cycles)
+  expect shortest_of(text) == 16 and held(text, 16).added_bytes == bytes
+  for cycles in 16..21 {
+    code = held(text, cycles).code.text
+    emulator.check_alike(text, code, cycles)
+    expect balance.balance(assembly.parse(code)).code.text == code
   }
+}
+
+test "the caller jumps over the padding in front of a loop at the first instruction" {
+  tail = ".end | nop | .start | mov r1, 4"
+  expect code_of("a: djnz r1, a | {tail} | jz a | jmp a", 18)
+    == "jmp a | pad1: | nop | nop | a: djnz r1, a | {tail} | jz pad1 | jmp a"
 }
 
 // Returns true if no route that jumps to a join needs a wait there of 1 or 2 cycles, and more than

@@ -21,6 +21,7 @@ pub data Landing {
   near: Ladder,
   far: Ladder,
   rejoin: Int,  // The near rung that the far ladder jumps to, or 0 for the instruction itself.
+  has_bypass: Bool = false,  // Untimed code that would fall in jumps over the near ladder.
 }
 
 // Returns true if the instruction can be reached without a jump.
@@ -59,6 +60,6 @@ fn Ladder.bytes(self, means: Means, edit prices: Prices) -> Int {
 }
 
 pub fn Landing.bytes(self, means: Means, edit prices: Prices) -> Int {
-  jump = if @far.rungs.is_empty() { 0 } else { jump_bytes }
-  @near.bytes(means, edit prices) + @far.bytes(means, edit prices) + jump
+  jumps = Int(not @far.rungs.is_empty()) + Int(@has_bypass)
+  @near.bytes(means, edit prices) + @far.bytes(means, edit prices) + jumps * jump_bytes
 }

@@ -46,9 +46,7 @@ pub fn apply(listing: Listing, patches: [Patch], delay_cycles: Int) -> Rewritten
 
   // Padding goes at the top, or straight after the instruction before, so the labels and marks stay
   // with their own.
-  if patch_before.get(0) is some(index) {
-    writer.add_ladder(patches[index], patches[index].landing.near, labels[index])
-  }
+  if patch_before.get(0) is some(index) { writer.add_near_ladder(patches[index], labels[index]) }
 
   var at = 0
   for number, line in lines {
@@ -57,9 +55,7 @@ pub fn apply(listing: Listing, patches: [Patch], delay_cycles: Int) -> Rewritten
 
     writer.origins.push(Origin { at, is_padding: false })
     at += 1
-    if patch_before.get(at) is some(index) {
-      writer.add_ladder(patches[index], patches[index].landing.near, labels[index])
-    }
+    if patch_before.get(at) is some(index) { writer.add_near_ladder(patches[index], labels[index]) }
   }
 
   // Nothing falls into these, since a program ends with ret or jmp.
@@ -94,6 +90,14 @@ fn Writer.label_rungs(edit self, patch: Patch) -> RungLabels {
 }
 
 fn Writer.new_label(edit self) -> Text { assembly.new_label(@listing.labels, edit @labels_made) }
+
+fn Writer.add_near_ladder(edit self, patch: Patch, labels: RungLabels) {
+  if patch.landing.has_bypass {
+    @add_padding(patch, :jump(:always, patch.at), label_at(labels, 0))
+  }
+
+  @add_ladder(patch, patch.landing.near, labels)
+}
 
 fn Writer.add_ladder(edit self, patch: Patch, ladder: Ladder, labels: RungLabels) {
   for rung, wait in ladder.rungs {

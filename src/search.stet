@@ -8,16 +8,16 @@ import ./landing { Arrival, Landing }
 import ./timeline { Node }
 
 // What padding in front of an instruction has to work with.
-pub data Site {
-  means: Means,
-  is_fallen_into: Bool,
-  can_share: Bool = false,  // What falls in isn't timed, and may run the padding if need be.
-}
+pub data Site { means: Means, is_fallen_into: Bool, last_resort: LastResort? = none }
+
+// What untimed code that falls in may do, if a wait is too short to be kept out of its way.
+pub type LastResort = run_padding | jump_over
 
 // Returns none if the waits can't be laid out here.
 pub fn Site.lay_out(self, arrivals: [Arrival]) -> Landing? {
-  landing.lay_out(arrivals, @is_fallen_into)
-    else if @can_share { landing.lay_out(arrivals, is_fallen_into: false) } else { none }
+  if landing.lay_out(arrivals, @is_fallen_into) is some(usual) { return usual }
+  has_bypass = (try @last_resort) == :jump_over
+  Landing { ..(try landing.lay_out(arrivals, is_fallen_into: false)), has_bypass }
 }
 
 // These keep the work in proportion to the program's size. `long_waits` sees beyond them.

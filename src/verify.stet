@@ -1,7 +1,7 @@
 // Reads back the text that's about to be written, and puts it through the proved checks.
 import ./assembly
 import ./constants
-import ./execution { World }
+import ./execution { World, run }
 import ./liveness
 import ./processor { register_count }
 import ./program { Program }
@@ -27,7 +27,7 @@ pub fn passes(original: Program, code: Rewritten, delay: Cycles) -> Bool {
   proof timing_check.delay_is_exact(padded, timing, delay)
   proof timing_check.loops_are_counted(padded, timing, delay, :exactly)
   proof timed_padding_finishes(padded, timing, code, delay)
-  proof value_check.behavior_is_kept(original, padded, values, step_limit)
+  proof value_check.behavior_is_kept(original, padded, values, step_limit + 1)
   true
 }
 
@@ -42,28 +42,35 @@ fn has_heading(text: Str, delay: Cycles) -> Bool {
 }
 
 // Padding that never finished would pass both checks, as a route that doesn't reach the end. This
-// rules that out.
+// rules that out. A jump straight to the user's own code needn't be timed.
 fn is_all_timed(padded: Program, timing: Evidence, code: Rewritten) -> Bool {
   every at, origin in code.origins {
-    not origin.is_padding or (at != padded.end and timing.stages[at] is :timed(_))
+    not origin.is_padding
+      or (at != padded.end and timing.stages[at] is :timed(_))
+      or (padded.code[at] is :jump(:always, to) and code.origins.get(to)?.is_padding == false)
   }
 }
 
 proof fn timed_padding_finishes(padded: Program, timing: Evidence, code: Rewritten, delay: Cycles) {
   require timing_check.has_delay(padded, timing, delay)
   require code.origins.size == padded.code.size, is_all_timed(padded, timing, code)
-  claim value_check.padding_finishes(padded, code.origins, step_limit)
+  claim value_check.padding_finishes(padded, code.origins, step_limit + 1)
 
   prove every world: World {
     every now: Steps {
       if now.count >= 0 {
-        any later in now.count..=now.count + step_limit {
+        any later in now.count..=now.count + step_limit + 1 {
           not is_in_padding(padded, code.origins, world, later)
         }
       }
     }
   } by {
     timing_check.never_stalls(padded, timing, delay, world, now.count)
+    prove every later in now.count..=now.count + step_limit {
+      timing_check.is_on_the_clock(padded, timing, run(padded.code, world, later).at)
+        or not is_in_padding(padded, code.origins, world, later)
+        or not is_in_padding(padded, code.origins, world, later + 1)
+    }
   }
 }
 

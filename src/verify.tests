@@ -27,3 +27,16 @@ test "no other line may give a delay" {
   expect not passes_with("nop | {stale}", 3)
   expect passes_with("nop {stale} |  {stale}", 3)
 }
+
+test "a jump that isn't timed may only lead out of padding" {
+  text = source("; evenpath: every route from .start to .end takes 1 cycle | .start | nop | .end")
+  origins = [(0, false), (1, false), (2, true), (2, false)].map(((at, is_padding)) => Origin {
+    at,
+    is_padding,
+  })
+
+  original = program_of(".start | nop | .end | nop | a: ret")
+  (jump, is_right) = each(("jmp a", true), ("b: jmp b", false))
+  code = Rewritten { text: text + source("nop | {jump} | a: ret"), origins }
+  expect passes(original, code, 1) == is_right
+}
