@@ -341,3 +341,9 @@ test "an edited tangle is balanced or refused" {
 
   expect accepted > 200
 }
+
+test "the example gives the figures in README.md with .delay too" {
+  text = pulse.utf8() else panic("the example is text")
+  result = balance(assembly.parse("{text}.delay 1000"))
+  expect result.added_bytes == 15 and result.spare_cycles == 747
+}

@@ -222,3 +222,10 @@ test "a loop that some routes skip gets none of the wait" {
     source(".start | mov r1, 9 | jz b | a: {spare_for_a_moment(1)} | djnz r1, a | .end | b: ret")
   expect model.route_lengths(assembly.parse(held(text, 2000).code.text).program).keys() == [2000]
 }
+
+test "a wait stays out of a loop if it would make a lap too long" {
+  // A second lap of the outer loop would run the inner one 256 times.
+  inner = "a: {spare_for_a_moment(6)} | djnz r7, a | djnz r6, a"
+  text = source("mov r6, 1 | mov r7, 1 | .start | {spare_for_a_moment(4)} | {inner} | .end | ret")
+  expect held(text, 1_000_000_000_000).added_bytes < 200
+}
