@@ -47,22 +47,6 @@ proof fn first_change_decides(levels: [Level], digits: Int, depth: Int, now: Sta
   if digits > 0 { first_change_decides(levels, digits - 1, depth, now, next) }
 }
 
-proof fn digit_follows(
-  instruction: Instruction,
-  values: Values,
-  answer: u8,
-  here: Digit,
-  next: Digit,
-) {
-  spec after = value_of(next, instruction.execute(values, answer))
-  claim if stays(instruction, here, next) { after == value_of(here, values) }
-  claim if falls(instruction, instruction.is_taken(values), here, next) {
-    after < value_of(here, values)
-  }
-
-  processor.keeps_unwritten(instruction, values, answer)
-}
-
 proof fn step_descends(
   program: Program,
   origins: [Origin],
@@ -78,9 +62,7 @@ proof fn step_descends(
 
   instruction = program.code[now.at]
   is_taken = instruction.is_taken(now.values)
-  answer = world.answers.get(now.accesses.size) else 0
   prove descends(program, levels, now.at, is_taken)
-  prove instruction.successor(now.at, is_taken) == next.at and 0 <= next.at < program.code.size
   prove every depth in 0..levels.size {
     (if stays(instruction, levels[depth][now.at], levels[depth][next.at]) {
       digit_at(levels, depth, next) == digit_at(levels, depth, now)
@@ -88,8 +70,6 @@ proof fn step_descends(
       and if falls(instruction, is_taken, levels[depth][now.at], levels[depth][next.at]) {
         digit_at(levels, depth, next) < digit_at(levels, depth, now)
       }
-  } by {
-    digit_follows(instruction, now.values, answer, levels[depth][now.at], levels[depth][next.at])
   }
 
   prove every depth in 0..levels.size {

@@ -65,6 +65,8 @@ proof fn keeps_in_step(
     keeps_in_step(original, padded, evidence, world, steps - 1)
     now = run(padded.code, world, steps - 1)
     before = run(original.code, world, own_steps(padded, evidence.origins, world, steps - 1))
+
+    // The prover can do without the first lemma, but it's half of the argument.
     if evidence.origins[now.at].is_padding {
       padding_keeps_step(original, padded, evidence, world, now, before)
     } else {
