@@ -1,10 +1,10 @@
 # Notes
 
 ## Open questions
-- **Is a loop of unknown length refused when it's all old padding?** Say that I delete the `mov`
-  that loads a padding loop's counter. The ticket has `balance` take old padding out first, so rule
-  3 is applied to what's left, and that file is accepted if the loop is sure to finish. `measure`
-  refuses it.
+- **What if a time isn't a whole number of cycles?** `.delay 25us at 14.7456MHz` is 368.64 cycles,
+  and the ticket doesn't say whether to round. For now it's bad input, as `.delay 368.64` is, and
+  the message gives the whole numbers on each side. If it were rounded, the first line would state a
+  time that the code doesn't take, and `measure` would pass it.
 
 ## Rules that always hold
 1. Every route from the latest start mark to the next end mark takes exactly the reported number of
@@ -13,8 +13,9 @@
    `.delay N`, that number is N, or no code is written.
 2. Padding never changes a register or a flag that's still in use, even if only by a false pulse or
    a later one, and never touches memory or a port. The written code does what the file that I gave
-   does, even when old padding was taken out.
-3. Code with a loop of unknown length on a timed route is refused, and no code is written.
+   does, even when old padding was taken out. A mark on old padding goes to my next instruction.
+3. Code with a loop of unknown length on a timed route is refused, and no code is written. But with
+   `.delay`, `balance` takes out such a loop if it's all old padding and is sure to finish.
 4. Padding takes few bytes. Code that's already balanced gets none, unless `.delay` asks for more.
 5. My own lines, comments and marks are kept, in order. Only a jump's label may change. Only old
    delay lines are dropped, and old padding in a file with `.delay`.
@@ -24,6 +25,9 @@
    its padding fits. M is never more than the code gets without `.delay`, and it's the slowest
    route's length whenever each quicker route can wait just where it joins a slower one.
 8. Balancing the output again gives the same text.
+9. A delay that's given as a time gets the same padding as that delay given in cycles. N is then
+   exactly the time multiplied by the rate, and the first line ends with both, as I spelled them.
+10. Times make no difference to a file with `.delay` in cycles, or with none, even to its errors.
 
 ## Other rules that a user would notice
 - Only a loop that `djnz` closes, on a register that `mov` gave a constant, has a known length. Any
@@ -58,8 +62,11 @@
 - Old padding is also refused if it returns, chooses between my instructions, takes code that falls
   into it anywhere but to my next instruction, or has a loop that `djnz` isn't sure to end. If
   nothing leads into it, it's only refused for touching memory or a port.
-- A mark on old padding passes to my next instruction. That's refused if it would change which
-  routes pass the mark, or how often, or put both marks on one instruction.
+- Moving a mark off old padding is refused if it would change which routes pass the mark, or how
+  often, or put both marks on one instruction.
+- Zeros at either end of a time or a rate count toward its nine digits.
+- A wrong `.delay` gets the message about times if it has `at` or a unit. Any other, such as
+  `.delay 1.5` or `.delay 5 cycles`, gets the one about cycles.
 - If a jump of mine leads through old padding to an instruction with several labels, it gets the
   last. If there's none, one such as `pad1` is added, and counts as mine from then on.
 - The first stray CR is reported ahead of any mistake in the syntax. Its line is counted by LFs.
