@@ -6,7 +6,7 @@ import ./landing { is_fallen_into }
 import ./liveness
 import ./processor { place_count }
 import ./program { Edge, Program }
-import ./promises { does_the_same, is_as_given }
+import ./promises { does_the_same, is_as_given, mark_goes_to }
 import ./refusal { Refusal }
 import ./region { graph_of }
 import ./value_check { Origin }
@@ -113,19 +113,29 @@ fn Survey.check_routes(self) {
 
 // A mark on padding passes to the next own instruction, if every way there passes it just once.
 fn Survey.moved_mark(self, mark: Size, other: Size) -> Size {
-  claim if succeeds { result == mark or @listing.padding.has(mark) }
+  claim if succeeds and @listing.delay is not none { mark_goes_to(@listing, mark, result) }
 
   if not @listing.padding.has(mark) { return mark }
 
   (program, own) = (@listing.program, @next_own[mark])
+  moved = own_after(@listing, mark) else fail Refusal { reason: :padding_is_marked, at: mark }
   up_to_mark = graph_of(program, @edges.filter(edge => edge.from != mark))
   can_pass = @can_run[mark]
     and @leads_to[mark] == own
     and @next_own[other] != own
-    and not up_to_mark.reached(@entries)[@positions[own]]
+    and not up_to_mark.reached(@entries)[moved]
     and not up_to_mark.reached(program.edges_from(mark).map(edge => Int(edge.to)))[mark]
   if not can_pass { fail Refusal { reason: :padding_is_marked, at: mark } }
-  @positions[own]
+  moved
+}
+
+// Returns the position of the first own instruction from `from` on.
+fn own_after(listing: Listing, from: Size) -> Size? {
+  for at in from..listing.program.code.size {
+    if not listing.padding.has(at) { return at }
+  }
+
+  none
 }
 
 fn Survey.destination(self, at: Size) -> Size {

@@ -119,6 +119,9 @@ test "padding that may never finish is refused" {
 
 test "a mark on padding passes to the next instruction" {
   expect stripped(".start | nop ~ | inc r0 | .end | nop ~ | ret") == ".start | inc r0 | .end | ret"
+  lines = "nop | .start | nop ~ | nop ~ | nop | nop | .end | nop ~ | nop ~ | nop | ret"
+  given = take_out(listing_of(lines)).given
+  expect (given.start, given.end) == (3, 7)
 }
 
 test "a mark can't pass if other routes would get it, or it has nowhere to go" {
@@ -129,6 +132,7 @@ test "a mark can't pass if other routes would get it, or it has nowhere to go" {
     ".start | pad1: | swap r1 ~ | djnz r2, pad1 ~ | nop | .end | ret",
     ".start | jz pad1 | a: ret | .end | pad1: | swap r1 ~ | jmp a ~",
     ".start | ret | .end | swap r1 ~ | ret",
+    ".start | jz pad1 | a: ret | .end | pad1: | swap r1 ~ | jmp a ~ | nop | ret",
   )
   expect fault_in(".scratch r1, r2 | {lines}") == ("padding_is_marked", "swap r1 ~")
 }

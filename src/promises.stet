@@ -205,13 +205,22 @@ pub spec fn has_old_padding(listing: Listing) -> Bool {
   listing.delay is not none and listing.padding.size > 0
 }
 
-// Returns true if the program is the file's, old padding and all. Only a mark that's on old padding
-// may have moved.
+// Returns true if `to` is the user's first instruction at or after the mark. So a mark that's
+// already on one stays there.
+pub spec fn mark_goes_to(listing: Listing, mark: Size, to: Size) -> Bool {
+  mark <= to
+    and (to == mark or to < listing.program.code.size)
+    and not is_old_padding(listing, to)
+    and every at in mark..to { is_old_padding(listing, at) }
+}
+
+// Returns true if the program is the file's, old padding and all, but with any mark that was on old
+// padding moved to the user's next instruction.
 pub spec fn is_as_given(listing: Listing, program: Program) -> Bool {
   program.code == listing.program.code
     and program.scratch == listing.program.scratch
-    and (program.start == listing.program.start or is_old_padding(listing, listing.program.start))
-    and (program.end == listing.program.end or is_old_padding(listing, listing.program.end))
+    and mark_goes_to(listing, listing.program.start, program.start)
+    and mark_goes_to(listing, listing.program.end, program.end)
 }
 
 pub spec fn is_balanced(original: Program, text: Str, delay: Int) -> Bool {
