@@ -390,6 +390,18 @@ test "old padding that changes a value of mine is refused, by its line" with sce
   })
 }
 
+test "a loop of unknown length is taken out, if it's all old padding and sure to finish"
+    with scenarios {
+  head = ".delay 4 | .scratch r7 | .start | in r0, 1"
+  text = source("{head} | pad1: | {padding("djnz r7, pad1")} | .end | ret")
+  with_tool(() => {
+    expect run_command("balance -", input: text).stdout
+      == source("{delay_line} 4 cycles | {head} | .end | ret")
+    measured = run_command("measure -", input: text)
+    expect measured.exit_code == 3 and measured.stderr.contains("loop of unknown length")
+  })
+}
+
 test "messages and notes give the input's lines, old padding and all" with scenarios {
   (lines, last_line) = each(
     (
