@@ -3,6 +3,7 @@ import ./places { Places }
 import ./processor { Binary, Condition, Instruction, Place, Register, Source, Space, Unary }
 import ./processor { carry_flag, code_space, zero_flag }
 import ./program { Program }
+import ./timed_delay
 import ./timeline { max_cycles }
 
 // A program, with the text that it came from.
@@ -16,8 +17,9 @@ pub data Listing {
   padding: Set<Size>,
 }
 
-// What a `.delay` directive asks for, and its index in the lines.
-pub data Delay { cycles: Int, line: Size } where 1 <= cycles <= max_cycles
+// What a `.delay` directive asks for, and its index in the lines. If it was given as a time,
+// `time` is how that was spelled, as in `25us at 10MHz`.
+pub data Delay { cycles: Int, line: Size, time: Text? = none } where 1 <= cycles <= max_cycles
 
 // `line` is an index, and is none if the fault is with the whole file.
 pub data SyntaxError { line: Size?, message: Text }
@@ -142,7 +144,7 @@ fn Outline.add_directive(edit self, index: Size, statement: Str) {
     ".scratch" => for operand in operands { @scratch.add(parse_place(operand)) }
     ".delay" => {
       if @delay is not none { fail Mistake { message: "there's already a .delay" } }
-      @delay = Delay { cycles: parse_delay(operands), line: index }
+      @delay = parse_delay(operands, index)
     }
     else => fail Mistake { message: "unknown directive '{name}'" }
   }
@@ -261,9 +263,17 @@ fn number_named(word: Str) -> Int? {
 
 fn byte_named(word: Str) -> u8? { u8.of(try number_named(word)) }
 
-fn parse_delay(operands: [Str]) -> Int {
+fn parse_delay(operands: [Str], line: Size) -> Delay {
   if operands is [word] and number_named(word) is some(cycles) and 1 <= cycles <= max_cycles {
-    return cycles
+    return Delay { cycles, line }
+  }
+
+  if operands.any(operand => timed_delay.is_meant(operand)) {
+    timed = timed_delay.parse(operands.join(",")) catch fault {
+      fail Mistake { message: fault.message() }
+    }
+
+    return Delay { cycles: timed.cycles, line, time: timed.spelling }
   }
 
   fail Mistake {

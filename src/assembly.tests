@@ -208,6 +208,27 @@ test "any other .delay is a mistake, and so is a second" {
   }
 }
 
+test ".delay may be a time" {
+  listing = parse(".start\nnop\na: .DELAY  0.7US\tAT  10mhz ; at 1Hz\n.end\nret")
+  expect listing.delay == Delay { cycles: 7, line: 2, time: "0.7US at 10mhz" }
+}
+
+test "a wrong time is a mistake, and so is a second .delay of either kind" {
+  wrong = each("25us", "25 at 10", "0us at 10MHz", "1,000us at 1MHz", "1s at 1Hz,", "1s, at 1Hz")
+  expect complaint(".delay {wrong}")
+    == ".delay takes a time and a rate as in '25us at 10MHz', each above 0 and with at most nine digits"
+  (first, second) = (each("5", "5s at 1Hz"), each("5", "5s at 1Hz"))
+  expect parse(".delay {first}\n.start\nnop\n.delay {second}\n.end\nret") fails SyntaxError {
+    line: 3,
+    message: "there's already a .delay",
+  }
+}
+
+test "wrong cycles aren't taken for a time" {
+  expect complaint(".delay {each("5 cycles", "5cycles", "flat", "5 ticks")}")
+    == ".delay takes one number, from 1 to 100,000,000,000,000, with no commas"
+}
+
 type Outcome = accepted(Listing) | refused(SyntaxError)
 
 fn outcome_of(source: Str) -> Outcome {

@@ -89,7 +89,7 @@ fn checked_shortest(text: Str) -> Int {
   if can_wait_at_joins(text) { expect shortest == usual.before.slowest }
   if shortest > 1 {
     expect held(text, shortest - 1) fails TooShort {
-      asked: Delay { cycles: shortest - 1, line: 0 },
+      asked: Delay { cycles: shortest - 1, line: 0, time: none },
       shortest,
     }
   }

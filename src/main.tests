@@ -444,3 +444,31 @@ test "old padding needs no room, but only if it's about to be taken out" with sc
     expect run_command("balance -", input: "{text.replace("; padding", "")}.delay 1") == too_big
   })
 }
+
+test "measure holds the code to a time, and answers in cycles" with scenarios {
+  (time, exit_code, more) =
+    each(("400ns at 10MHz", 0, ""), ("625us at 14.7456MHz", 1, ".delay asks for 9,216 cycles\n"))
+  text = source(".delay {time} | .start |  in r0, 1 | .end |  ret")
+  with_tool(() => {
+    expect run_command("measure -", input: text)
+      == CommandResult { exit_code, stdout: "every route takes 4 cycles\n{more}" }
+  })
+}
+
+test "a wrong time is bad input, by its line" with scenarios {
+  (time, message) = each(
+    (
+      "25us",
+      "takes a time and a rate as in '25us at 10MHz', each above 0 and with at most nine digits",
+    ),
+    ("200000s at 1000MHz", "has to come to between 1 and 100,000,000,000,000 cycles"),
+    ("25us at 14.7456MHz", "has to come to a whole number of cycles, but it's between 368 and 369"),
+  )
+  command = each("measure a.s", "balance a.s", "balance a.s -o even.s")
+  with_tool(() => {
+    write_file("a.s", source(".scratch r7 | .delay {time} | .start |  in r0, 1 | .end |  ret"))
+    expect run_command(command)
+      == CommandResult { exit_code: 2, stderr: "evenpath: a.s:2: .delay {message}\n" }
+    expect read_file("even.s") is none
+  })
+}

@@ -9,6 +9,14 @@ pub type Fault =
   | out_of_range
   | not_whole(below: Int)  // It comes to more than this many cycles, and less than one more.
 
+pub fn Fault.message(self) -> Text {
+  match self {
+    :wrong_form => ".delay takes a time and a rate as in '25us at 10MHz', each above 0 and with at most nine digits"
+    :out_of_range => ".delay has to come to between 1 and {max_cycles.with_commas()} cycles"
+    :not_whole(below) => ".delay has to come to a whole number of cycles, but it's between {below.with_commas()} and {(below + 1).with_commas()}"
+  }
+}
+
 const max_digits = 9
 
 // A number of seconds or hertz. It's a fraction, so nothing is ever rounded.
