@@ -50,7 +50,10 @@ pub fn balance(listing: Listing) -> Balanced {
 }
 
 fn pad(listing: Listing) -> Balanced {
-  claim if succeeds { is_balanced(listing.program, result.code.text, result.delay) }
+  claim if succeeds {
+    is_balanced(listing.program, result.code.text, result.delay, listing.delay?.time)
+  }
+
   claim if succeeds { is_as_asked(listing, result.delay) }
   claim if has_loop_of_unknown_length(listing.program) { fails }
 
@@ -79,7 +82,9 @@ fn pad(listing: Listing) -> Balanced {
 
   delay_cycles = listing.delay?.cycles else planned.times[program.end]
   code = rewrite.apply(listing, patches, delay_cycles)
-  if not verify.passes(program, code, delay_cycles) { panic("the padded code failed its check") }
+  if not verify.passes(program, code, delay_cycles, listing.delay?.time) {
+    panic("the padded code failed its check")
+  }
 
   Balanced { code, delay: delay_cycles, added_bytes, spare_cycles, before, exits: found.exits }
 }

@@ -347,3 +347,18 @@ test "the example gives the figures in README.md with .delay too" {
   result = balance(assembly.parse("{text}.delay 1000"))
   expect result.added_bytes == 15 and result.spare_cycles == 747
 }
+
+test "a delay that's given as a time gets the same padding as in cycles, and keeps it" (
+  seed: u64,
+  size: BlockSize,
+  more: u16,
+) {
+  text = samples.firmware(seed, size)
+  in_cycles = held(text, more)
+  time = "{in_cycles.delay * 125}ns at 8MHz"
+  expected =
+    in_cycles.code.text.replace("\n.delay {in_cycles.delay}\n", " ({time})\n.delay {time}\n")
+  as_time = balance(assembly.parse(".delay {time}\n{text}"))
+  expect as_time == Balanced { ..in_cycles, code: Rewritten { ..in_cycles.code, text: expected } }
+  check_same_again(as_time)
+}

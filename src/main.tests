@@ -472,3 +472,53 @@ test "a wrong time is bad input, by its line" with scenarios {
     expect read_file("even.s") is none
   })
 }
+
+test "the first line ends with the time as it was spelled, and the directive is kept"
+    with scenarios {
+  text = source(
+    ".DELAY  0.7US\tAT  10mhz ; One port and one byte. | .start |  in r0, 1 |  st 9, r0 | .end |  ret"
+  )
+  with_tool(() => {
+    result = run_command("balance -", input: text)
+    expect result.exit_code == 0
+    expect result.stdout == "{delay_line} 7 cycles (0.7US at 10mhz)\n{text}"
+  })
+}
+
+test "a new .delay replaces the old padding, and the time on the first line" with scenarios {
+  (asked, note) = each(("500ns at 10000kHz", " (500ns at 10000kHz)"), ("5", ""))
+  head = ".delay {asked} | .start |  in r0, 1"
+  stale = "{padding("xchg r0, r0")} | {padding("nop")} | {padding("nop")}"
+  text = source("{delay_line} 10 cycles (500ns at 20MHz) | {head} | {stale} | .end |  ret")
+  with_tool(() => {
+    result = run_command("balance -", input: text)
+    expect result.exit_code == 0
+    expect result.stdout
+      == source("{delay_line} 5 cycles{note} | {head} | {padding("nop")} | .end |  ret")
+  })
+}
+
+const pulse: [u8] = embed "../examples/pulse.s"
+
+test "the summary, measure and too short stay in cycles" with scenarios {
+  text = pulse.utf8() else panic("the example is text")
+  summary = """
+    before: routes take 12 to 221 cycles
+    after:  every route takes 1,000 cycles
+    added:  15 bytes
+    spare:  747 cycles
+
+    """
+  with_tool(() => {
+    write_file("pulse.s", ".delay 0.1ms at 10MHz\n{text}")
+    expect run_command("balance pulse.s -o even.s") == CommandResult { stderr: summary }
+    expect run_command("measure even.s")
+      == CommandResult { stdout: "every route takes 1,000 cycles\n" }
+
+    write_file("pulse.s", ".delay 25us at 10000000Hz\n{text}")
+    expect run_command("balance pulse.s") == CommandResult {
+      exit_code: 3,
+      stderr: "evenpath: pulse.s:1: too short: the shortest delay is 253 cycles\n",
+    }
+  })
+}

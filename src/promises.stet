@@ -185,10 +185,16 @@ pub spec fn figure(delay: Int) -> [u8] {
   decimal_with_commas(delay) + if delay == 1 { " cycle" } else { " cycles" }
 }
 
-// Returns true if the first line gives the delay, and no other line gives one.
-pub spec fn states_delay(text: [u8], delay: Int) -> Bool {
-  text.starts_with("; evenpath: every route from .start to .end takes " + figure(delay) + "\n")
-    and not text.contains("\n; evenpath: every route from .start to .end takes ")
+spec fn time_note(time: Text?) -> [u8] {
+  if time is some(spelling) { " (" + spelling.bytes + ")" } else { [] }
+}
+
+// Returns true if the first line gives the delay, and any time that it was asked for as, and no
+// other line gives a delay.
+pub spec fn states_delay(text: [u8], delay: Int, time: Text?) -> Bool {
+  text.starts_with(
+    "; evenpath: every route from .start to .end takes " + figure(delay) + time_note(time) + "\n"
+  ) and not text.contains("\n; evenpath: every route from .start to .end takes ")
 }
 
 // Returns true unless the file has a `.delay` with another figure.
@@ -223,8 +229,8 @@ pub spec fn is_as_given(listing: Listing, program: Program) -> Bool {
     and mark_goes_to(listing, listing.program.end, program.end)
 }
 
-pub spec fn is_balanced(original: Program, text: Str, delay: Int) -> Bool {
-  states_delay(text, delay)
+pub spec fn is_balanced(original: Program, text: Str, delay: Int, time: Text?) -> Bool {
+  states_delay(text, delay, time)
     and assembly.parse(text) returns padded
     and padded.program.bytes() <= 65_536
     and always_takes(padded.program, delay)
@@ -235,6 +241,6 @@ pub spec fn is_balanced(original: Program, text: Str, delay: Int) -> Bool {
 // All that `balance` promises of the text that it writes.
 pub spec fn is_balanced_form(listing: Listing, text: Str, delay: Int) -> Bool {
   is_as_asked(listing, delay) and any given: Program {
-    is_as_given(listing, given) and is_balanced(given, text, delay)
+    is_as_given(listing, given) and is_balanced(given, text, delay, listing.delay?.time)
   }
 }

@@ -29,7 +29,9 @@ pub fn apply(listing: Listing, patches: [Patch], delay_cycles: Int) -> Rewritten
   // the same text without knowing it.
   names = if listing.delay is none { Map<Size, Text>() } else { assembly.names_of(listing.labels) }
   var writer = Writer { listing, names }
-  writer.text.add("{heading}{delay_cycles.with_noun("cycle", "cycles")}\n")
+  writer.text.add("{heading}{delay_cycles.with_noun("cycle", "cycles")}")
+  if listing.delay?.time is some(time) { writer.text.add(" ({time})") }
+  writer.text.add("\n")
 
   var lines = listing.lines, labels = List<RungLabels>(), patch_before = Map<Size, Size>()
   for index, patch in patches {

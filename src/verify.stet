@@ -12,13 +12,13 @@ import ./timeline
 import ./timing_check { Cycles, Evidence, LeadIn, Remaining, Stage, step_limit }
 import ./value_check { is_in_padding }
 
-pub fn passes(original: Program, code: Rewritten, delay: Cycles) -> Bool {
-  claim if result { is_balanced(original, code.text, delay) }
+pub fn passes(original: Program, code: Rewritten, delay: Cycles, time: Text? = none) -> Bool {
+  claim if result { is_balanced(original, code.text, delay, time) }
 
   padded = (assembly.parse(code.text) catch _ { return false }).program
   timing = timing_evidence(padded, region.find(padded)) catch _ { return false }
   values = value_check.Evidence { origins: code.origins, live: liveness.find(original) }
-  is_right = has_heading(code.text, delay)
+  is_right = has_heading(code.text, delay, time)
     and timing_check.has_delay(padded, timing, delay)
     and value_check.behaves_alike(original, padded, values)
     and is_all_timed(padded, timing, code)
@@ -33,11 +33,12 @@ pub fn passes(original: Program, code: Rewritten, delay: Cycles) -> Bool {
 
 // The first line, and no other, has the figure that a user keeps. It's spelled out here, and not
 // taken from `rewrite`, so that one slip can't change both.
-fn has_heading(text: Str, delay: Cycles) -> Bool {
-  claim result == states_delay(text, delay)
+fn has_heading(text: Str, delay: Cycles, time: Text?) -> Bool {
+  claim result == states_delay(text, delay, time)
 
   figure = delay.with_noun("cycle", "cycles")
-  text.starts_with("; evenpath: every route from .start to .end takes {figure}\n")
+  note = if time is some(spelling) { " ({spelling})" } else { "" }
+  text.starts_with("; evenpath: every route from .start to .end takes {figure}{note}\n")
     and not text.contains("\n; evenpath: every route from .start to .end takes ")
 }
 

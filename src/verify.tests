@@ -2,11 +2,11 @@ import ./helpers { program_of, source }
 import ./value_check { Origin }
 
 // Checks a version of a small program that has one instruction of padding.
-fn passes_with(padding: Str, delay: Cycles, stated: Str = "3 cycles") -> Bool {
+fn passes_with(padding: Str, delay: Cycles, stated: Str = "3 cycles", time: Text? = none) -> Bool {
   origins = [(0, false), (1, true), (1, false)].map(((at, is_padding)) => Origin { at, is_padding })
   heading = "; evenpath: every route from .start to .end takes {stated}"
   text = source("{heading} | .start | jz a | {padding} | .end | a: ret")
-  passes(program_of(".start | jz a | .end | a: ret"), Rewritten { text, origins }, delay)
+  passes(program_of(".start | jz a | .end | a: ret"), Rewritten { text, origins }, delay, time)
 }
 
 test "the text has to pass every check" {
@@ -20,6 +20,13 @@ test "padding that never finishes is rejected" { expect not passes_with("b: jmp 
 
 test "the first line has to give the delay" {
   expect not passes_with("nop", 3, stated: each("4 cycles", "30 cycles", "3 cycles or so", "3", ""))
+}
+
+test "the first line has to give the time, if and only if one was asked for" {
+  expect passes_with("nop", 3, stated: "3 cycles (3s at 1Hz)", time: "3s at 1Hz")
+  expect not passes_with("nop", 3, stated: "3 cycles (3s at 1Hz)")
+  stated = each("3 cycles", "3 cycles (3s at 1hz)", "3 cycles (1s at 3Hz)")
+  expect not passes_with("nop", 3, stated, time: "3s at 1Hz")
 }
 
 test "no other line may give a delay" {
