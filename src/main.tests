@@ -461,6 +461,10 @@ test "a wrong time is bad input, by its line" with scenarios {
       "25us",
       "takes a time and a rate as in '25us at 10MHz', each above 0 and with at most nine digits",
     ),
+    (
+      "25us on 10MHz",
+      "takes a time and a rate as in '25us at 10MHz', each above 0 and with at most nine digits",
+    ),
     ("200000s at 1000MHz", "has to come to between 1 and 100,000,000,000,000 cycles"),
     ("25us at 14.7456MHz", "has to come to a whole number of cycles, but it's between 368 and 369"),
   )

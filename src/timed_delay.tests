@@ -75,6 +75,21 @@ test "each part has to be there, in its place" {
   expect parse(text) fails :wrong_form
 }
 
+test "of all words with one to three letters, only `at` joins a time to a rate" {
+  letters = "abcdefghijklmnopqrstuvwxyz".char_list().map(letter => "{letter}")
+  for first in letters {
+    for second in [""] + letters {
+      for third in [""] + letters {
+        word = "{first}{second}{third}"
+        if word == "at" { continue }
+        for spelling in [word, word.upper_ascii()] {
+          expect parse("25us {spelling} 10MHz") fails :wrong_form
+        }
+      }
+    }
+  }
+}
+
 test "a time has to come to between 1 and 10^14 cycles" {
   text = each(
     "99ns at 10MHz",
