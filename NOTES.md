@@ -1,10 +1,7 @@
 # Notes
 
 ## Open questions
-- **What if a time isn't a whole number of cycles?** `.delay 25us at 14.7456MHz` is 368.64 cycles,
-  and the ticket doesn't say whether to round. For now it's bad input, as `.delay 368.64` is, and
-  the message gives the whole numbers on each side. If it were rounded, the first line would state a
-  time that the code doesn't take, and `measure` would pass it.
+None.
 
 ## Rules that always hold
 1. Every route from the latest start mark to the next end mark takes exactly the reported number of
@@ -26,7 +23,8 @@
    route's length whenever each quicker route can wait just where it joins a slower one.
 8. Balancing the output again gives the same text.
 9. A delay that's given as a time gets the same padding as that delay given in cycles. N is then
-   exactly the time multiplied by the rate, and the first line ends with both, as I spelled them.
+   exactly the time multiplied by the rate, and the first line ends with both, as I spelled them. A
+   time that isn't a whole number of cycles is bad input, and is never rounded.
 10. Times make no difference to a file with `.delay` in cycles, or with none, even to its errors.
 
 ## Other rules that a user would notice
@@ -45,7 +43,9 @@
   every route takes that loop.
 - A route of more than 10^14 cycles is refused, and so is a loop whose second lap would take that
   long, even if its count is 1.
-- Code is refused if the padding that was found doesn't fit in the 64 KiB.
+- Code is refused if the padding that was found doesn't fit in the 64 KiB, even if padding by hand
+  would fit.
+- `measure` ignores the first line, even if its figure or its time is out of date.
 - A loop's count may be loaded before the start mark, and 0 means 256. Every way into the loop has
   to bring the same count, apart from the jump back of an outer loop that has the same head. So if a
   false pulse can leave from inside the loop, the count has to be loaded again on its way back.
