@@ -364,6 +364,22 @@ test "edited code keeps its delay, and the summary leaves out the old padding" w
   })
 }
 
+test "balance says that it took out a pause of mine" with scenarios {
+  text = ".delay 4 |  out 1, r0 |  nop ; padding |  in r0, 1 | .start |  in r1, 2 | .end |  ret"
+  with_tool(() => {
+    result = run_command("balance -", input: source(text))
+    expect result.exit_code == 0
+    expect result.stdout
+      == source("{delay_line} 4 cycles | {text.replace(" |  nop ; padding", "")}")
+    expect result.stderr.lines()[2..] == [
+      "added:  0 bytes",
+      "spare:  0 cycles",
+      "old:    1 byte of padding taken out",
+      "line 3: old padding outside the marks is taken out",
+    ]
+  })
+}
+
 test "jumps into old padding go back to my own labels" with scenarios {
   head = "{delay_line} 9 cycles | .delay 9 | .scratch r7, z, c | .start"
   region = " jz pad1 |  nop ; padding for the ADC | skip: jc fix |  inc r3 |  jmp pad2 ; No fix. | fix: ld r2, 2"
