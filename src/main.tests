@@ -1,4 +1,5 @@
 // These tests run the real main on a simulated machine.
+import random
 import server/scenarios { CommandResult, read_file, run_command, write_file }
 import ./helpers { source }
 import ./model
@@ -378,6 +379,63 @@ test "balance says that it took out a pause of mine" with scenarios {
       "line 3: old padding outside the marks is taken out",
     ]
   })
+}
+
+// Puts a few pauses anywhere in balanced code. Returns it, and the index of each pause's line.
+fn with_pauses(code: Str, seed: u64) -> (Text, List<Size>) {
+  var rng = random.new(seed), lines = List<Text>(), pauses = List<Size>()
+  for line in code.lines() {
+    if rng.chance(0.1) {
+      pauses.push(lines.size)
+      lines.push(if rng.chance(0.5) { "nop ; padding" } else { "xchg r0, r0 ; padding" })
+    }
+
+    lines.push(line)
+  }
+
+  (lines.join("\n"), pauses)
+}
+
+// Returns what `balance` has to print after `spare:`. Its own padding never gets a note.
+fn expected_report(listing: Listing, pauses: [Size]) -> List<Text> {
+  program = listing.program
+  (can_run, timed) = (model.reached(program, [0], []), model.timed(program))
+  bytes = listing.padding.keys().sum(at => program.code[at].bytes())
+  var report = List<Text>()
+  if bytes > 0 {
+    report.push("old:    {bytes.with_noun("byte", "bytes")} of padding taken out")
+  }
+
+  for at, line in listing.line_of {
+    if pauses.has(line) and can_run.has(at) and (at == program.end or not timed.has(at)) {
+      report.push("line {line + 1}: old padding outside the marks is taken out")
+    }
+  }
+
+  report
+}
+
+test "all old padding is counted, and each pause that's lost outside the marks gets a note"
+    with scenarios {
+  var noted = 0
+  with_tool(() => {
+    for seed in u64(0)..1000 {
+      own = if seed % 5 == 0 { samples.firmware(seed, 6) } else { samples.tangle(seed) }
+      usual = balancing.balance(assembly.parse(own)) catch _ { continue }
+      asked = ".delay {usual.delay + Int(seed % 7)}"
+      code = balancing.balance(assembly.parse("{asked}\n{own}")).code.text
+      for (text, pauses) in [(code, List<Size>()), with_pauses(code, seed)] {
+        result = run_command("balance -", input: text)
+        if result.stderr.contains("old padding can't be taken out") and text != code { continue }
+
+        report = result.stderr.lines()[4..].filter(line => not line.contains("a route leaves"))
+        expect report.map(line => "{line}") == expected_report(assembly.parse(text), pauses)
+        if report.size > 1 { noted += 1 }
+      }
+    }
+  })
+
+  expect noted > 100
 }
 
 test "jumps into old padding go back to my own labels" with scenarios {
