@@ -56,6 +56,9 @@ None.
   that would bring another count to a loop, it gets a jump over the padding instead.
 - Added instructions end with `; padding`, and added labels are `pad1`, `pad2` and so on, skipping
   any that are taken. Padding that needs a jump of its own goes at the end of the file.
+- The notes on old padding go by the marks as I wrote them. So padding that `.start` marks gets no
+  note, and padding that `.end` marks gets one. A `jmp` that only jumps over timed padding gets
+  none, since `balance` writes those itself.
 - Old padding counts as my code for `measure`, and in a file without `.delay`.
 - With `.delay`, `balance` accepts a file that's only over 64 KiB because of its old padding.
 - Blanks after `; padding`, or around a label such as `pad1:`, don't stop it being old padding.

@@ -5,7 +5,7 @@ import ./fixed_delay
 import ./landing { Arrival }
 import ./liveness
 import ./measure { measure }
-import ./old_padding
+import ./old_padding { Removed }
 import ./places { Places }
 import ./processor { code_space }
 import ./program { Edge, Program }
@@ -27,6 +27,7 @@ pub data Balanced {
   spare_cycles: Int?,  // How much less `.delay` could have asked for.
   before: Spread,
   exits: List<Exit>,
+  removed: Removed? = none,  // The old padding, if any was taken out.
 }
 
 // The positions in the result, and in a refusal, are those of the listing that was given.
@@ -46,6 +47,7 @@ pub fn balance(listing: Listing) -> Balanced {
     exit.edge = Edge { ..exit.edge, from: positions[exit.edge.from], to: positions[exit.edge.to] }
   }
 
+  balanced.removed = stripped.removed
   balanced
 }
 

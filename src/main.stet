@@ -134,7 +134,17 @@ fn balance(file: cli.FileOrDash, out: cli.File?) -> Outcome {
     io.print_error("spare:  {spare.with_noun("cycle", "cycles")}")
   }
 
+  if balanced.removed is some(removed) {
+    io.print_error("old:    {removed.bytes.with_noun("byte", "bytes")} of padding taken out")
+  }
+
   for note in describe_exits(listing, balanced.exits) { io.print_error(note) }
+  if balanced.removed is some(removed) {
+    for at in removed.untimed {
+      io.print_error("line {listing.line_of[at] + 1}: old padding outside the marks is taken out")
+    }
+  }
+
   :done
 }
 

@@ -352,6 +352,7 @@ test "edited code keeps its delay, and the summary leaves out the old padding" w
     after:  every route takes 776 cycles
     added:  5 bytes
     spare:  769 cycles
+    old:    6 bytes of padding taken out
 
     """
   with_tool(() => {
@@ -377,6 +378,20 @@ test "balance says that it took out a pause of mine" with scenarios {
       "spare:  0 cycles",
       "old:    1 byte of padding taken out",
       "line 3: old padding outside the marks is taken out",
+    ]
+  })
+}
+
+test "notes on old padding follow those on ways out" with scenarios {
+  region = "jz a | nop ; padding | ret | .end | a: nop | nop ; padding | ret"
+  with_tool(() => {
+    result = run_command("balance -", input: source(".delay 3 | nop ; padding | .start | {region}"))
+    expect result.stderr.lines()[4..] == [
+      "old:    3 bytes of padding taken out",
+      "line 4: a route leaves here and never reaches .end, so it isn't timed",
+      "line 2: old padding outside the marks is taken out",
+      "line 5: old padding outside the marks is taken out",
+      "line 9: old padding outside the marks is taken out",
     ]
   })
 }

@@ -8,14 +8,18 @@ import ./processor { place_count }
 import ./program { Edge, Program }
 import ./promises { does_the_same, is_as_given, mark_goes_to }
 import ./refusal { Refusal }
-import ./region { graph_of }
+import ./region { graph_of, timed_instructions }
 import ./value_check { Origin }
 
 pub data Stripped {
   listing: Listing,
   positions: List<Size>,  // Where each of its instructions was in the given program.
   given: Program,         // With each mark on the instruction that now has it.
+  removed: Removed,
 }
+
+// `untimed` has the positions of the padding outside the marks, in order. Nothing replaces those.
+pub data Removed { bytes: Int, untimed: List<Size> }
 
 // Where the old padding leads. The user's own instructions are numbered as they will be without it.
 type Survey {
@@ -60,7 +64,8 @@ pub fn take_out(listing: Listing) -> Stripped {
     evidence,
     finish_check.ceiling(levels.size),
   )
-  Stripped { listing: own, positions: survey.positions, given }
+  removed = Removed { bytes: program.bytes() - own.program.bytes(), untimed: survey.untimed() }
+  Stripped { listing: own, positions: survey.positions, given, removed }
 }
 
 fn Survey.new(listing: Listing) -> Survey {
@@ -150,6 +155,21 @@ fn Survey.origins(self) -> List<Origin> {
     }
 
     Origin { at: @destination(at), is_padding }
+  })
+}
+
+// Returns the padding that can run, but is on no route between the marks as they were written.
+fn Survey.untimed(self) -> List<Size> {
+  program = @listing.program
+  is_reached = graph_of(program, program.edges()).reached([0])
+  is_timed = timed_instructions(program)
+  @listing.padding.keys().filter(at => {
+    // `balance` writes such a jump itself, to keep untimed code out of the timed padding.
+    is_bypass = program.code[at] is :jump(:always, to)
+      and to > at + 1
+      and @next_own[to] == @next_own[at]
+      and is_timed[to - 1]
+    is_reached[at] and not is_timed[at] and not is_bypass
   })
 }
 

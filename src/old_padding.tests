@@ -136,3 +136,25 @@ test "a mark can't pass if other routes would get it, or it has nowhere to go" {
   )
   expect fault_in(".scratch r1, r2 | {lines}") == ("padding_is_marked", "swap r1 ~")
 }
+
+fn untimed_in(lines: Str) -> List<Size> { take_out(listing_of(lines)).removed.untimed }
+
+test "padding is outside the marks by where they were written" {
+  expect untimed_in("nop ~ | .start | nop ~ | nop | nop ~ | .end | nop ~ | ret") == [0, 4]
+}
+
+test "padding that can't run isn't reported, even if code of mine leads into it" {
+  expect untimed_in(".start | nop | .end | ret | nop | nop ~ | ret").is_empty()
+}
+
+test "a jump over timed padding isn't reported, but any other jump outside the marks is" {
+  head = "mov r1, 4 | jc other | .start | jz pad1 | jmp a | other: in r1, 0"
+  expect untimed_in("{head} | jmp a ~ | pad1: | nop ~ | a: nop | .end | ret").is_empty()
+  expect untimed_in("{head} | jmp pad1 ~ | pad1: | nop ~ | a: nop | .end | ret") == [5]
+  expect untimed_in("jmp a ~ | nop ~ | .start | a: nop | .end | ret") == [0]
+  expect untimed_in(
+    "jc pad1 | ret | pad1: | jmp a ~ | nop | nop ~ | a: nop | .start | nop | .end | ret"
+  ) == [2]
+  expect untimed_in("jc b | .start | b: jz c | ret | pad1: | jmp a ~ | c: nop | .end | a: jmp pad1")
+    == [3]
+}

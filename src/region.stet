@@ -30,26 +30,49 @@ pub data Loop {
 // A way into a loop, and how many times `closing` is then taken.
 pub data Entry { edge: Edge, repeats: u8 }
 
-pub fn find(program: Program) -> Region {
-  known = constants.find(program)
-  if known[program.start] is none {
-    fail Refusal { reason: :start_unreachable, at: program.start }
-  }
+// Where a run can go while the clock is running. The lists have a flag for each instruction.
+type Routes {
+  edges: List<Edge>,
+  follows_start: List<Bool>,
+  leads_to_end: List<Bool>,
+  leads_to_start: List<Bool>,  // By any way at all.
+}
 
+fn Routes.new(program: Program) -> Routes {
   // The clock stops at the end mark and in the wait, so no route goes on from those.
   all_edges = program.edges()
   until_start = graph_of(program, all_edges.filter(edge => edge.from != program.start))
   is_in_wait = find_wait(program, until_start)
   edges = all_edges.filter(edge => edge.from != program.end and not is_in_wait[edge.from])
   whole = graph_of(program, edges)
-  follows_start = whole.reached([program.start])
-  leads_to_end = whole.reversed().reached([program.end])
+  Routes {
+    edges,
+    follows_start: whole.reached([program.start]),
+    leads_to_end: whole.reversed().reached([program.end]),
+    leads_to_start: until_start.reversed().reached([program.start]),
+  }
+}
+
+// Returns whether each instruction counts toward the delay of some route. It allows any loops.
+pub fn timed_instructions(program: Program) -> List<Bool> {
+  routes = Routes(program)
+  List.filled_by(program.code.size, at => {
+    at != program.end and routes.follows_start[at] and routes.leads_to_end[at]
+  })
+}
+
+pub fn find(program: Program) -> Region {
+  known = constants.find(program)
+  if known[program.start] is none {
+    fail Refusal { reason: :start_unreachable, at: program.start }
+  }
+
+  Routes { edges, follows_start, leads_to_end, leads_to_start } = Routes(program)
   if not leads_to_end[program.start] {
     fail Refusal { reason: :end_unreachable, at: program.start }
   }
 
   timed = edges.filter(edge => follows_start[edge.from] and leads_to_end[edge.to])
-  leads_to_start = until_start.reversed().reached([program.start])
   exits = edges
     .filter(
       edge => follows_start[edge.from] and leads_to_end[edge.from] and not leads_to_end[edge.to]
