@@ -3,8 +3,8 @@
 // `search` shifts one node at a time, so it can't split a wait that several routes share: that only
 // pays once all of them have moved. This finds the best set of nodes to shift together, as a
 // minimum cut. It only counts each node's longest wait, and leaves the fine work to `search`.
-import graph { Network }
 import ./delay { rough_bytes }
+import ./min_cut
 import ./processor { taken_cycles }
 import ./search { Length, Site }
 import ./timeline { Node }
@@ -97,9 +97,8 @@ fn best_to_shift(
 
   if at_stake == 0 { return [] }
 
-  network = Network.from_edges(sink + 1, arcs.map(arc => (arc.from, arc.to)))
-    else panic("every arc joins two points")
-  shifts = network.max_flow(source, sink, capacities(arcs, source, at_stake)).is_source_side
+  edges = arcs.map(arc => (arc.from, arc.to))
+  shifts = min_cut.source_side(sink + 1, edges, capacities(arcs, source, at_stake), source, sink)
   List.filled_by(nodes.size, position => position).filter(position => shifts[position])
 }
 
