@@ -343,6 +343,36 @@ fn padding(instruction: Str) -> Text { "        {instruction.pad_end(23)} ; padd
 
 const delay_line = "; evenpath: every route from .start to .end takes"
 
+const check_again = "in r1, 3 | in r0, 0 | tst r0 | jz wait"
+
+test "a long delay goes after the check for a false pulse" with scenarios {
+  head = ".delay 1ms at 10MHz | {wait} | .start | {check_again}"
+  with_tool(() => {
+    write_file("pulse.s", source("{head} | .end | out 4, r1 | jmp wait"))
+    expect run_command("balance pulse.s -o even.s").stderr.contains("spare:  9,988 cycles")
+    expect read_file("even.s") is some(code) and code.contains(source(head))
+    expect run_command("measure even.s")
+      == CommandResult { stdout: "every route takes 10,000 cycles\nline 10: {goes_back}\n" }
+  })
+}
+
+test "so does a single cycle" with scenarios {
+  (head, tail) = (".delay 13 | {wait} | .start | {check_again}", ".end | out 4, r1 | jmp wait")
+  with_tool(() => {
+    expect run_command("balance -", input: source("{head} | {tail}")).stdout
+      == source("{delay_line} 13 cycles | {head} | {padding("nop")} | {tail}")
+  })
+}
+
+test "the delay stays out of a loop that a later lap can leave" with scenarios {
+  head = ".delay 49 | .start | mov r1, 4 | lap: in r0, 0 | tst r0 | jz noise | djnz r1, lap"
+  text = source("{head} | .end | in r0, 3 | out 4, r0 | noise: ret")
+  with_tool(() => {
+    result = run_command("balance -", input: text)
+    expect result.stdout.contains(source(head)) and result.stderr.contains("added:  2 bytes")
+  })
+}
+
 test "edited code keeps its delay, and the summary leaves out the old padding" with scenarios {
   head = "{delay_line} 776 cycles | .delay 776 | .start |  nop"
   countdown = "{padding("mov r1, 0")} | pad1: | {padding("djnz r1, pad1")}"
