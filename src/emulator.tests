@@ -127,7 +127,13 @@ pub fn Machine.step(edit self, routine: Routine, answer: Int) {
 }
 
 // What the world sees of a run, and the cycles from each latest start mark to the next end mark.
-pub data Run { accesses: List<Text> = [], returned: List<Int> = [], delays: List<Int> = [] }
+// `false_pulses` has the cycles from each other start mark to the next one, or to `ret`.
+pub data Run {
+  accesses: List<Text> = [],
+  returned: List<Int> = [],
+  delays: List<Int> = [],
+  false_pulses: List<Int> = [],
+}
 
 // Runs until ret, the fifth end mark or the twentieth pulse. Each load gets a random byte. Code
 // that may spin forever needs `max_steps`, which leaves out padding.
@@ -141,6 +147,7 @@ pub fn run(routine: Routine, seed: u64, max_steps: Int? = none) -> Run {
   while ends < 5 and pulses < 20 and steps != max_steps {
     if not routine.statements[machine.at].is_padding { steps += 1 }
     if machine.at == routine.start {
+      if started is some(cycles) { seen.false_pulses.push(machine.cycles - cycles) }
       started = machine.cycles
       pulses += 1
     }
@@ -152,6 +159,7 @@ pub fn run(routine: Routine, seed: u64, max_steps: Int? = none) -> Run {
 
     name = routine.statements[machine.at].name[..]
     if name == "ret" {
+      if started is some(cycles) { seen.false_pulses.push(machine.cycles - cycles) }
       for place in place_names {
         if not routine.scratch.has(place) { seen.returned.push(machine.value(place)) }
       }

@@ -130,6 +130,38 @@ test "a tangle that can be balanced takes any delay from the shortest up" {
   expect accepted > 400
 }
 
+// Returns how long each pulse that doesn't reach the end mark keeps the firmware busy, in some
+// runs.
+fn false_pulses(text: Str) -> List<Int> {
+  routine = emulator.load(text)
+  List
+    .filled_by(8, seed => emulator.run(routine, u64(seed), max_steps: 200).false_pulses)
+    .flat_map(cycles => cycles)
+}
+
+test "however long the delay is, a route that leaves takes no longer than at the shortest" {
+  set_time_limit(120s)
+  var leaving = 0
+  for seed in u64(0)..3000 {
+    text = if seed % 5 == 0 { samples.firmware(seed, 8) } else { samples.tangle(seed) }
+    usual = balance.balance(assembly.parse(text)) catch _ { continue }
+    if usual.exits.is_empty() { continue }
+
+    shortest = shortest_of(text)
+    quickest = false_pulses(held(text, shortest).code.text)
+    if usual.before.is_even() { expect quickest == false_pulses(text) }
+    for cycles in [shortest + 1, shortest + 2, usual.delay, usual.delay + 300] {
+      taken = false_pulses(held(text, cycles).code.text)
+      expect taken.size == quickest.size
+      for index, took in taken { expect took <= quickest[index] }
+    }
+
+    if not quickest.is_empty() { leaving += 1 }
+  }
+
+  expect leaving > 200
+}
+
 test "a delay whose padding can't fit is refused" {
   // Nothing is spare, so each 2 cycles take a byte.
   text = source(".start | nop | .end | ret")
