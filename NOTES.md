@@ -1,7 +1,10 @@
 # Notes
 
 ## Open questions
-None.
+- **Which cycles does `.delay` add?** Without it, the delay may be longer than the shortest, to save
+  bytes, and some of that padding may come before a way out. For now, `.delay` with just that figure
+  adds nothing, and gives the same padding. At any other figure, all that's above the shortest delay
+  counts as added, and goes after the ways out even if that takes more bytes.
 
 ## Rules that always hold
 1. Every route from the latest start mark to the next end mark takes exactly the reported number of
@@ -26,6 +29,9 @@ None.
    exactly the time multiplied by the rate, and the first line ends with both, as I spelled them. A
    time that isn't a whole number of cycles is bad input, and is never rounded.
 10. Times make no difference to a file with `.delay` in cycles, or with none, even to its errors.
+11. A route that leaves never runs the cycles that `.delay` adds. Only padding that evens out the
+    routes comes before a way out. The rest goes where a route can no longer leave, even on a later
+    lap. That wins over saving bytes, and if it doesn't fit there, the code is refused.
 
 ## Other rules that a user would notice
 - Only a loop that `djnz` closes, on a register that `mov` gave a constant, has a known length. Any
@@ -40,7 +46,8 @@ None.
   route was, and a loop multiplies the difference: 200 laps of `jz` over a `tst` go from 1,401
   cycles to 1,801. With `.delay`, meeting it wins over saving bytes.
 - What `.delay` adds may go inside a counted loop of mine, which spaces out its laps, but only if
-  every route takes that loop.
+  every route takes that loop, and none can leave from it or after it. A loop whose count is 1 is
+  no exception.
 - A route of more than 10^14 cycles is refused, and so is a loop whose second lap would take that
   long, even if its count is 1.
 - Code is refused if the padding that was found doesn't fit in the 64 KiB, even if padding by hand

@@ -65,11 +65,32 @@ pub fn plan(
   }
 
   bases = [usual else hurried, hurried]
-  shortest = min(bases[0].times[program.end], bases[1].times[program.end])
-  base = bases.first_where(base => base.times[program.end] <= asked.cycles)
-    else fail TooShort { asked, shortest }
-  filler = Filler { program, found, sites: shared, laps: common_laps(program, found) }
+  quickest = bases.min_by(base => base.times[program.end]) else panic("there are two")
+  shortest = quickest.times[program.end]
+
+  // At the figure that the code gets anyway, `.delay` has nothing to add.
+  if usual is some(same) and same.times[program.end] == asked.cycles {
+    return Plan { timeline: same, shortest }
+  }
+
+  // At any other, a route that leaves mustn't wait longer than it does at the shortest.
+  sites = pinned_sites(program, found, shared)
+  early = found.incoming.flat_map(edges => edges).filter(edge => sites[edge.to].is_pinned)
+  base = bases.first_where(base => {
+    base.times[program.end] <= asked.cycles
+      and early.all(edge => base.wait(program, edge) <= quickest.wait(program, edge))
+  }) else fail TooShort { asked, shortest }
+
+  filler = Filler { program, found, sites, laps: common_laps(program, found) }
   Plan { timeline: filler.fill(base, asked.cycles, edit prices).timeline, shortest }
+}
+
+// Pins each instruction from which a route can still leave, even on a later lap.
+fn pinned_sites(program: Program, found: Region, sites: [Site]) -> List<Site> {
+  edges = found.incoming.flat_map(edges => edges) + found.loops.map(counted => counted.closing)
+  ways_out = found.exits.map(exit => Int(exit.edge.from))
+  can_leave = region.graph_of(program, edges).reversed().reached(ways_out)
+  List.filled_by(sites.size, at => Site { ..sites[at], is_pinned: can_leave[at] })
 }
 
 // Returns how often the body of a loop runs in all, by its `djnz`, for those that every route
@@ -110,7 +131,7 @@ fn Filler.fill(self, base: Timeline, cycles: Int, edit prices: Prices) -> Filled
   _ = timeline.build(@program, @found, nodes => {
     (times, last) = (base.same_waits(@program, nodes), nodes[nodes.size - 1].at)
     laps = if last == @program.end { 1 } else { @laps.get(last) else return times }
-    if nodes.size > 1 and laps <= surplus {
+    if nodes.size > 1 and laps <= surplus and not @sites[last].is_pinned {
       options.push((last, schedule.lengthen(times, surplus / laps, nodes, @sites, edit prices)))
     }
 

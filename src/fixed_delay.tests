@@ -139,7 +139,7 @@ fn false_pulses(text: Str) -> List<Int> {
     .flat_map(cycles => cycles)
 }
 
-test "however long the delay is, a route that leaves takes no longer than at the shortest" {
+test "a route that leaves runs none of the cycles that .delay adds" {
   set_time_limit(120s)
   var leaving = 0
   for seed in u64(0)..3000 {
@@ -150,8 +150,13 @@ test "however long the delay is, a route that leaves takes no longer than at the
     shortest = shortest_of(text)
     quickest = false_pulses(held(text, shortest).code.text)
     if usual.before.is_even() { expect quickest == false_pulses(text) }
-    for cycles in [shortest + 1, shortest + 2, usual.delay, usual.delay + 300] {
+    for cycles in [shortest + 1, shortest + 2, usual.delay, usual.delay + 1, usual.delay + 300] {
       taken = false_pulses(held(text, cycles).code.text)
+      if cycles == usual.delay {
+        expect taken == false_pulses(usual.code.text)
+        continue
+      }
+
       expect taken.size == quickest.size
       for index, took in taken { expect took <= quickest[index] }
     }
@@ -160,6 +165,38 @@ test "however long the delay is, a route that leaves takes no longer than at the
   }
 
   expect leaving > 200
+}
+
+test "a delay is refused if it only fits in front of a way out" {
+  (spare, way_out) = (spare_for_a_moment(3), each("jc gone", "jc wait"))
+  (early, late) = each(
+    ("{spare} | {way_out}", "{way_out} | {spare}"),
+    ("a: {way_out} | {spare} | djnz r7, a", "{way_out} | a: {spare} | djnz r7, a"),
+    (
+      "b: {way_out} | mov r7, 2 | a: {spare} | djnz r7, a | djnz r6, b",
+      "{way_out} | b: nop | mov r7, 2 | a: {spare} | djnz r7, a | djnz r6, b",
+    ),
+  )
+  head = "wait: out r6, r7 | mov r6, 2 | mov r7, 2 | .start | nop"
+  expect held(source("{head} | {early} | .end | ret | gone: ret"), 1_000_000) fails Refusal {
+    reason: :no_room,
+    ..,
+  }
+
+  expect held(source("{head} | {late} | .end | ret | gone: ret"), 1_000_000).added_bytes < 30
+}
+
+test "a route that can't leave waits where it has spare registers, beside one that can" {
+  spare = spare_for_a_moment(3)
+  leaving = "{spare} | jc gone | {spare} | jmp b"
+  text = source(".start | jz a | {leaving} | a: {spare} | nop | .end | b: ret | gone: ret")
+  result = held(text, 1_000_000)
+  expect result.added_bytes < 50 and false_pulses(result.code.text) == false_pulses(text)
+}
+
+test "padding that evens out the routes may come before a way out" {
+  expect code_of(".start | jz a | a: jc gone | .end | ret | gone: ret", 7)
+    == ".start | jz a | nop | a: jc gone | nop | nop | .end | ret | gone: ret"
 }
 
 test "a delay whose padding can't fit is refused" {

@@ -58,11 +58,11 @@ fn best_to_shift(
 ) -> List<Int> {
   (source, sink) = (2 * nodes.size, 2 * nodes.size + 1)
   var arcs = List<Arc>(), at_stake = 0
-  if length == :fixed {
-    arcs.extend([Arc { from: 0, to: nodes.size - 1 }, Arc { from: nodes.size - 1, to: 0 }])
-  }
-
   for own, node in nodes {
+    if sites[node.at].is_pinned or (length == :fixed and own == nodes.size - 1) {
+      arcs.extend([Arc { from: 0, to: own }, Arc { from: own, to: 0 }])
+    }
+
     first_arrival = nodes.size + own
     waits = waits_at(own, times, nodes)
     longest = waits.max() else continue

@@ -33,7 +33,8 @@ pub fn hurry(nodes: [Node], sites: [Site], edit prices: Prices) -> List<Int> {
 
 pub data Lengthened { times: List<Int>, added_bytes: Int }
 
-// Makes a section's schedule `cycles` longer, in the piece where that costs least.
+// Makes a section's schedule `cycles` longer, in the piece where that costs least. Pinned nodes
+// keep their times, so the last can't be one.
 pub fn lengthen(
   times: [Int],
   cycles: Int,
@@ -75,6 +76,8 @@ fn lengthen_piece(
   sites: [Site],
   edit prices: Prices,
 ) -> Lengthened? {
+  if sites[nodes[nodes.size - 1].at].is_pinned { return none }
+
   var start = copy times
   start[nodes.size - 1] += cycles
   _ = try search.padding_bytes(start, nodes, sites, edit prices)
@@ -143,7 +146,7 @@ fn thin(nodes: [Node], sites: [Site]) -> (List<Node>, List<Anchor>) {
       anchors.push(Anchor { position: links[0].from, cycles: links[0].cycles })
     } else {
       needs_no_jump = links is [only] and not (only.edge.is_taken and site.is_fallen_into)
-      if needs_no_jump { run.push(site.means) }
+      if needs_no_jump and not site.is_pinned { run.push(site.means) }
       anchors.push(Anchor { position: kept.size, cycles: 0 })
       kept.push(Node { at: node.at, links })
     }

@@ -8,7 +8,12 @@ import ./landing { Arrival, Landing }
 import ./timeline { Node }
 
 // What padding in front of an instruction has to work with.
-pub data Site { means: Means, is_fallen_into: Bool, last_resort: LastResort? = none }
+pub data Site {
+  means: Means,
+  is_fallen_into: Bool,
+  last_resort: LastResort? = none,
+  is_pinned: Bool = false,  // Its time can't change. All that leads to it is then pinned too.
+}
 
 // What untimed code that falls in may do, if a wait is too short to be kept out of its way.
 pub type LastResort = run_padding | jump_over
@@ -176,6 +181,7 @@ fn Search.shift(edit self, position: Size, cycles: Int, edit moved: Moved) -> Bo
   var pending: List<(Size, Int)> = [(position, @times[position] + cycles)], work = 0
   while pending.pop() is some((next, time)) {
     if (time - @times[next]).sign() != direction { continue }
+    if @sites[@nodes[next].at].is_pinned { return false }
     work += @nodes[next].links.size + @outgoing[next].sum(outlet => @nodes[outlet.to].links.size)
     if work > links_per_shift { return false }
 
