@@ -338,6 +338,18 @@ test "a .delay that's too short is refused, by its line" with scenarios {
   })
 }
 
+test "listing a spare register doesn't make a delay too short" with scenarios {
+  lap = "lap: jz slow | jc skip | jnc done | skip: jmp done | slow: mul r1, 3 | done: djnz r2, lap"
+  text = source(".delay 3001 | .scratch r7, z, c | .start | mov r2, 200 | {lap} | .end | ret")
+  with_tool(() => {
+    write_file("spare.s", text)
+    result = run_command("balance spare.s -o even.s")
+    expect result.exit_code == 0 and result.stderr.contains("spare:  0 cycles")
+    expect run_command("measure even.s")
+      == CommandResult { stdout: "every route takes 3,001 cycles\n" }
+  })
+}
+
 // Writes a line of padding as `balance` does.
 fn padding(instruction: Str) -> Text { "        {instruction.pad_end(23)} ; padding" }
 
