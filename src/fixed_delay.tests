@@ -130,6 +130,20 @@ test "a tangle that can be balanced takes any delay from the shortest up" {
   expect accepted > 400
 }
 
+test "adding .scratch to a file that has none never raises the shortest delay" {
+  set_time_limit(120s)
+  for seed in u64(0)..3000 {
+    sample = if seed % 10 == 0 { samples.firmware(seed, 8) } else { samples.knot(seed) }
+    bare = sample.lines().filter(line => not line.starts_with(".scratch")).join("\n")
+    before = shortest_of(bare)
+    for scratch in ["z", "r7", "r7, z, c", "r0, r1, r2, r3, r4, r5, r6, r7, z, c"] {
+      text = ".scratch {scratch}\n{bare}"
+      expect shortest_of(text) <= before
+      expect held(text, before).delay == before
+    }
+  }
+}
+
 // Returns how long each pulse that doesn't reach the end mark keeps the firmware busy, in some
 // runs.
 fn false_pulses(text: Str) -> List<Int> {

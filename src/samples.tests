@@ -210,6 +210,27 @@ pub fn tangle(seed: u64) -> Text {
   author.lines.join("\n")
 }
 
+// Makes a few quick branches that overlap, maybe in a loop, and no `.scratch`. Their waits are
+// often too short for a jump, so that the shortest delay is hard to find.
+pub fn knot(seed: u64) -> Text {
+  var author = Author { rng: random.new(seed) }
+  size = author.rng.between(4, 8)
+  author.lines.extend([".start", "mov r2, 3"])
+  for at in 0..size {
+    later = "l{author.rng.between(at + 1, size)}"
+    statement = match author.rng.below(12) {
+      0..=5 => "{author.pick(["jz", "jc", "jnc"])} {later}"
+      6 | 7 => "jmp {later}"
+      else => author.pick(["nop", "mul r1, 3", "tst r1", "in r1, 0"])
+    }
+
+    author.lines.push("l{at}: {statement}")
+  }
+
+  author.lines.extend(["l{size}: {author.pick(["nop", "djnz r2, l0"])}", ".end", "ret"])
+  author.lines.join("\n") + "\n"
+}
+
 // Makes a few careless edits to balanced code, to its padding as much as to the rest.
 pub fn edited(text: Str, seed: u64) -> Text {
   var author = Author { rng: random.new(seed) }
