@@ -23,7 +23,8 @@
    `.delay N`, that number is N.
 7. With `.delay`, every N below the shortest delay, M, is refused, and every other is accepted if
    its padding fits. M is never more than the code gets without `.delay`, and it's the slowest
-   route's length whenever each quicker route can wait just where it joins a slower one.
+   route's length whenever each quicker route can wait just where it joins a slower one. Adding
+   `.scratch` to a file that has none never raises M.
 8. Balancing the output again gives the same text.
 9. A delay that's given as a time gets the same padding as that delay given in cycles. N is then
    exactly the time multiplied by the rate, and the first line ends with both, as I spelled them. A

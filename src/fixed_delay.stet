@@ -2,6 +2,8 @@
 import ./assembly { Delay }
 import ./constants { Known }
 import ./delay { Prices }
+import ./liveness
+import ./places
 import ./program { Edge, Program }
 import ./region { Loop, Region }
 import ./schedule { Lengthened }
@@ -46,26 +48,24 @@ pub fn plan(
   edit prices: Prices,
 ) -> Plan {
   // Hurrying one loop can slow what's around it, so the shortest delay may be the one that the code
-  // gets without `.delay`. Either schedule may be refused as too slow when the other isn't.
-  unshared = shared.map(site => Site { ..site, last_resort: none })
-  usual: Timeline? = timeline.build(
-    program,
-    found,
-    nodes => schedule.choose(nodes, unshared, edit prices),
-  ) catch _ {
-    none
+  // gets without `.delay`. Any schedule may be refused as too slow when another isn't.
+  usual = usual_timeline(program, found, shared, edit prices)
+  hurried = hurried_timeline(program, found, shared, edit prices) catch refusal {
+    usual else without_scratch(program, found, shared, edit prices) else fail refusal
   }
 
-  hurried = timeline.build(
-    program,
-    found,
-    nodes => schedule.hurry(nodes, shared, edit prices),
-  ) catch refusal {
-    usual else fail refusal
+  // The search goes by prices, so with fewer spare registers it may come on a shorter schedule.
+  var bases: List<Timeline> = [usual else hurried, hurried]
+  slowest = timeline.measure(program, found).slowest
+  if bases.all(base => base.times[program.end] > slowest)
+      and without_scratch(program, found, shared, edit prices) is some(bare)
+      and bases.all(base => base.times[program.end] > bare.times[program.end]) {
+    bases.push(timeline.build(program, found, nodes => {
+      schedule.cheapen(bare.same_waits(program, nodes), nodes, shared, edit prices)
+    }))
   }
 
-  bases = [usual else hurried, hurried]
-  quickest = bases.min_by(base => base.times[program.end]) else panic("there are two")
+  quickest = bases.min_by(base => base.times[program.end]) else panic("there are at least two")
   shortest = quickest.times[program.end]
 
   // At the figure that the code gets anyway, `.delay` has nothing to add.
@@ -83,6 +83,45 @@ pub fn plan(
 
   filler = Filler { program, found, sites, laps: common_laps(program, found) }
   Plan { timeline: filler.fill(base, asked.cycles, edit prices).timeline, shortest }
+}
+
+// Returns what the code gets without `.delay`, or none if that's too slow.
+fn usual_timeline(
+  program: Program,
+  found: Region,
+  shared: [Site],
+  edit prices: Prices,
+) -> Timeline? {
+  unshared = shared.map(site => Site { ..site, last_resort: none })
+  timeline.build(program, found, nodes => schedule.choose(nodes, unshared, edit prices)) catch _ {
+    none
+  }
+}
+
+fn hurried_timeline(
+  program: Program,
+  found: Region,
+  shared: [Site],
+  edit prices: Prices,
+) -> Timeline {
+  timeline.build(program, found, nodes => schedule.hurry(nodes, shared, edit prices))
+}
+
+// Returns the shortest timeline that the code would get with no `.scratch`. It's none if that
+// would make no difference, or be too slow.
+fn without_scratch(
+  program: Program,
+  found: Region,
+  shared: [Site],
+  edit prices: Prices,
+) -> Timeline? {
+  bare = Program { ..program, scratch: places.empty() }
+  sites = shared_sites(bare, found, schedule.sites_of(bare, liveness.find(bare)))
+  if found.order.all(at => sites[at] == shared[at]) { return none }
+
+  usual = usual_timeline(bare, found, sites, edit prices)
+  hurried = hurried_timeline(bare, found, sites, edit prices) catch _ { return usual }
+  [usual else hurried, hurried].min_by(base => base.times[program.end])
 }
 
 // Pins each instruction from which a route can still leave, even on a later lap.

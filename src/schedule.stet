@@ -31,6 +31,23 @@ pub fn hurry(nodes: [Node], sites: [Site], edit prices: Prices) -> List<Int> {
   })
 }
 
+// Moves a schedule's waits to where they cost less, and keeps its length.
+pub fn cheapen(times: [Int], nodes: [Node], sites: [Site], edit prices: Prices) -> List<Int> {
+  (kept, anchors) = thin(nodes, sites)
+  var kept_times = thin_times(times, anchors), first = 0
+  for last in bottlenecks(kept) {
+    began = kept_times[first]
+    part_times = kept_times[first..last + 1].map(time => time - began)
+    for offset, time in improved(part_times, piece(kept, first, last), sites, :fixed, edit prices) {
+      kept_times[first + offset] = began + time
+    }
+
+    first = last
+  }
+
+  anchors.map(anchor => kept_times[anchor.position] + anchor.cycles)
+}
+
 pub data Lengthened { times: List<Int>, added_bytes: Int }
 
 // Makes a section's schedule `cycles` longer, in the piece where that costs least. Pinned nodes
@@ -43,12 +60,7 @@ pub fn lengthen(
   edit prices: Prices,
 ) -> Lengthened {
   (kept, anchors) = thin(nodes, sites)
-  var kept_times = List.filled(kept.size, 0)
-  for position, anchor in anchors {
-    kept_times[anchor.position] = times[position] - anchor.cycles
-  }
-
-  var options = List<(Size, Lengthened)>(), first = 0
+  var kept_times = thin_times(times, anchors), options = List<(Size, Lengthened)>(), first = 0
   for last in bottlenecks(kept) {
     part_times = kept_times[first..last + 1].map(time => time - kept_times[first])
     if lengthen_piece(part_times, cycles, piece(kept, first, last), sites, edit prices)
@@ -155,6 +167,17 @@ fn thin(nodes: [Node], sites: [Site]) -> (List<Node>, List<Anchor>) {
   }
 
   (kept, anchors)
+}
+
+// Returns the times of the kept nodes. A wait in front of a dropped one goes to its anchor.
+fn thin_times(times: [Int], anchors: [Anchor]) -> List<Int> {
+  var kept_times = List<Int>()
+  for position, anchor in anchors {
+    kept_times.grow_to(anchor.position + 1, 0)
+    kept_times[anchor.position] = times[position] - anchor.cycles
+  }
+
+  kept_times
 }
 
 // Returns the nodes after the first that every route goes through. What lies between two of them
