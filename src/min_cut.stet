@@ -72,33 +72,46 @@ const looks_per_survey = 2
 // Moves the excess downhill. The furthest points go first, so it gathers as it goes down a chain.
 fn Flood.drain(edit self, take queue: List<Int>) {
   cut_off = @excess.size
-  var done = 0, looks = 0
+
+  // A point with thousands of lanes may get its excess back each time, so it goes on where it was.
+  var next_lane = List.filled(cut_off, 0), done = 0, looks = 0
   while looks < looks_per_survey * @room.size and queue.get(done) is some(point) {
     done += 1
     if @excess[point] == 0 or @heights[point] == cut_off or point == @source { continue }
 
-    var lowest = cut_off - 1
-    lanes = @lanes.out_edges(point)
-    looks += lanes.size
-    for index, other in @lanes.successors(point) {
-      lane = lanes[index]
-      amount = min(@excess[point], @room[lane])
-      if amount == 0 { continue }
-      if @heights[other] >= @heights[point] {
-        lowest = min(lowest, @heights[other])
-        continue
-      }
+    (lanes, others) = (@lanes.out_edges(point), @lanes.successors(point))
+    for index in next_lane[point]..lanes.size {
+      (lane, other) = (lanes[index], others[index])
+      looks += 1
+      if @room[lane] == 0 or @heights[other] >= @heights[point] { continue }
 
+      amount = min(@excess[point], @room[lane])
       if @excess[other] == 0 { queue.push(other) }
       @room[lane] -= amount
       @room[lane ^ 1] += amount
       @excess[point] -= amount
       @excess[other] += amount
+      if @excess[point] == 0 {
+        next_lane[point] = index
+        break
+      }
     }
 
     if @excess[point] > 0 {
-      @heights[point] = lowest + 1
+      @raise(point)
+      next_lane[point] = 0
       queue.push(point)
     }
   }
+}
+
+// Lifts a point to just above the lowest that it has room to send to.
+fn Flood.raise(edit self, point: Int) {
+  var height = @excess.size
+  lanes = @lanes.out_edges(point)
+  for index, other in @lanes.successors(point) {
+    if @room[lanes[index]] > 0 { height = min(height, @heights[other] + 1) }
+  }
+
+  @heights[point] = height
 }

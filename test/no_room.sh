@@ -32,6 +32,8 @@ expect_refused "nested, with a register spare here and there" \
 expect_refused "nested in a loop" 'print "mov r1, 3\nlap:"; for (i = 0; i < 16000; i++) print "jz a" i
   for (i = 15999; i >= 0; i--) print "inc r0\na" i ":"
   print "djnz r1, lap"'
+expect_refused "nested around a way out" 'for (i = 0; i < 16000; i++) print "jz a" i
+  print "jc on\nret\non:"; for (i = 15999; i >= 0; i--) print "inc r0\na" i ":"'
 expect_refused "a jump table" 'for (i = 0; i < 16000; i++) print "jz a" i
   for (i = 0; i < 16000; i++) print "a" i ": inc r0"'
 
