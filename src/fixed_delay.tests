@@ -147,9 +147,10 @@ test "adding .scratch to a file that has none never raises the shortest delay" {
 test "spare registers are still used, when the shortest delay is the one without them" {
   lap = "lap: jz slow | jc skip | jnc done | skip: jmp done | slow: mul r1, 3 | done: djnz r2, lap"
   long = "long: mov r3, 0 | mov r4, 0 | a: djnz r3, a | djnz r4, a"
-  quick = "out r6, r7 | jmp b"
-  bare =
-    source(".start | mov r2, 200 | {lap} | jz long | {quick} | {long} | b: out r3, r4 | .end | ret")
+
+  // With no `.scratch`, the long wait goes where r1 is spare, and takes some 390 bytes.
+  quick = "mov r1, 0 | out r6, r7 | jmp b"
+  bare = source("mov r2, 200 | .start | jz long | {quick} | {long} | b: {lap} | .end | ret")
   expect held(".scratch r6, r7, z, c\n{bare}", shortest_of(bare)).added_bytes < 40
 }
 
