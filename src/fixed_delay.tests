@@ -154,6 +154,15 @@ test "spare registers are still used, when the shortest delay is the one without
   expect held(".scratch r6, r7, z, c\n{bare}", shortest_of(bare)).added_bytes < 40
 }
 
+test "a delay is met even if only the schedule without .scratch is within 10^14 cycles" {
+  loads = "mov r0, 6 | a: mov r2, 0 | b: mov r3, 0 | c: mov r4, 0 | d: mov r5, 0 | e: mov r6, 0"
+  lap = "lap: jz slow | jc skip | jnc done | skip: jmp done | slow: mul r1, 3 | done: djnz r6, lap"
+  jumps = "djnz r5, e | djnz r4, d | djnz r3, c | djnz r2, b | djnz r0, a"
+  text = source(".scratch r7, z, c | .start | {loads} | {lap} | {jumps} | .end | ret")
+  expect balance.balance(assembly.parse(text)) fails Refusal { reason: :too_slow, .. }
+  expect held(text, 99_059_529_947_161).spare_cycles == 0
+}
+
 // Returns how long each pulse that doesn't reach the end mark keeps the firmware busy, in some
 // runs.
 fn false_pulses(text: Str) -> List<Int> {

@@ -657,3 +657,103 @@ test "the summary, measure and too short stay in cycles" with scenarios {
     }
   })
 }
+
+test "a label of mine may be pad1, and a jump keeps its layout and comment" with scenarios {
+  jump = "pad1:   jz done                 ; Skip the scaling."
+  text = ".start | {jump} |         mul r0, r1 | .end | done:   ret"
+  far = "pad2: | {padding("xchg r0, r0")} | {padding("nop")} | {padding("jmp done")}"
+  with_tool(() => {
+    result = run_command("balance -", input: source(text))
+    expect result.exit_code == 0 and result.stderr.contains("added:  6 bytes")
+    expect result.stdout
+      == source("{delay_line} 11 cycles | {text.replace("jz done", "jz pad2")} | {far}")
+  })
+}
+
+// Without `.delay` this takes 10 cycles, and the shortest delay is 7.
+const join_before_way_out = "jc other | .start | jz check | jmp check | other: inc r1 | check: jc gone | .end | ret | gone: ret"
+
+test "a .delay of just what the code takes without one gets the same padding" with scenarios {
+  head = "jc other | .start | jz pad1 | jmp pad2 | other: inc r1 | check: jc gone"
+  far = "pad1: | {padding("nop")} | {padding("nop")} | pad2: | {padding("jmp check")}"
+  code = "{head} | .end | ret | gone: ret | {far}"
+  with_tool(() => {
+    expect run_command("balance -", input: source(join_before_way_out)).stdout
+      == source("{delay_line} 10 cycles | {code}")
+
+    result = run_command("balance -", input: source(".delay 10 | {join_before_way_out}"))
+    expect result.exit_code == 0 and result.stderr.contains("spare:  3 cycles")
+    expect result.stdout == source("{delay_line} 10 cycles | .delay 10 | {code}")
+  })
+}
+
+test "at any other .delay, all that's above the shortest goes after the way out" with scenarios {
+  head = ".delay 11 | jc other | .start | jz pad1 | jmp check | other: inc r1"
+  evening = "pad1: | {padding("nop")} | {padding("nop")}"
+  tail = "check: jc gone | {padding("xchg r0, r0")} | .end | ret | gone: ret"
+  with_tool(() => {
+    result = run_command("balance -", input: source(".delay 11 | {join_before_way_out}"))
+    expect result.exit_code == 0 and result.stderr.contains("spare:  4 cycles")
+    expect result.stdout == source("{delay_line} 11 cycles | {head} | {evening} | {tail}")
+  })
+}
+
+test "the jump that takes untimed code over padding is written and counted" with scenarios {
+  (head, tail) = (".delay 16 | mov r1, 4 | jc other | .start", "lap: djnz r1, lap | .end | ret")
+  added = "{padding("jmp lap")} | pad1: | {padding("nop")} | {padding("nop")}"
+  text = source("{head} | jz lap | jmp lap | other: mov r1, 5 | {tail}")
+  with_tool(() => {
+    result = run_command("balance -", input: text)
+    expect result.exit_code == 0 and result.stderr.contains("added:  5 bytes")
+    expect result.stdout == source(
+      "{delay_line} 16 cycles | {head} | jz pad1 | jmp lap | other: mov r1, 5 | {added} | {tail}"
+    )
+  })
+}
+
+test "old padding that .end marks gets a note, and what .start marks gets none" with scenarios {
+  text = source(
+    ".delay 4 | .start | {padding("nop")} | in r0, 1 | .end | {padding("xchg r0, r0")} | ret"
+  )
+  with_tool(() => {
+    result = run_command("balance -", input: text)
+    expect result.exit_code == 0
+    expect result.stdout
+      == source("{delay_line} 4 cycles | .delay 4 | .start | in r0, 1 | .end | ret")
+    expect result.stderr.lines()[4..] == [
+      "old:    3 bytes of padding taken out",
+      "line 6: old padding outside the marks is taken out",
+    ]
+  })
+}
+
+test "a delay that doesn't fit after the way out is refused, by the line that needs room"
+    with scenarios {
+  region = "nop | mov r1, 0 | mov r2, 0 | jc gone"
+  with_tool(() => {
+    write_file("a.s", source(".delay 20ms at 10MHz | .start | {region} | .end | ret | gone: ret"))
+    expect run_command("balance a.s") == CommandResult {
+      exit_code: 3,
+      stderr: "evenpath: a.s:8: the padding doesn't fit in 64 KiB, and needs most room here (.scratch may help)\n",
+    }
+  })
+}
+
+test "a wrong time on the last line is blamed on that line" with scenarios {
+  with_tool(() => {
+    write_file("a.s", source(".start | in r0, 1 | .end | ret | .delay 25us at 14.7456MHz"))
+    expect run_command("balance a.s") == CommandResult {
+      exit_code: 2,
+      stderr: "evenpath: a.s:5: .delay has to come to a whole number of cycles, but it's between 368 and 369\n",
+    }
+  })
+}
+
+test "measure times uneven loops that share a head" with scenarios {
+  laps = "lap: jz skip | swap r0 | skip: djnz r2, lap | djnz r1, lap"
+  text = source(".start | mov r1, 2 | mov r2, 5 | {laps} | .end | ret")
+  with_tool(() => {
+    expect run_command("measure -", input: text)
+      == CommandResult { exit_code: 1, stdout: "routes take 1,573 to 2,095 cycles\n" }
+  })
+}
