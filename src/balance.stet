@@ -82,7 +82,7 @@ fn pad(listing: Listing) -> Balanced {
     fail Refusal { reason: :no_room, at: patches[largest].at }
   }
 
-  delay_cycles = listing.delay?.cycles else planned.times[program.end]
+  delay_cycles = listing.delay?.cycles else planned.delay
   code = rewrite.apply(listing, patches, delay_cycles)
   if not verify.passes(program, code, delay_cycles, listing.delay?.time) {
     panic("the padded code failed its check")

@@ -16,6 +16,7 @@ pub data Node { at: Size, links: List<Link> }
 pub data Link { from: Size, cycles: Int, edge: Edge }
 
 pub type Timeline {
+  pub readonly delay: Int,        // From the start mark to the end mark.
   pub readonly times: List<Int>,  // For each instruction. In a loop, it's the time on the last lap.
   pub readonly laps: List<Int>,   // For each of the region's loops, the cycles that a repeat adds.
   repeat_cycles: Map<Edge, Int>,  // An edge into a loop is charged for all laps but the last.
@@ -24,7 +25,7 @@ pub type Timeline {
 // `schedule` chooses the times of a section's nodes, beginning with 0.
 pub fn build(program: Program, region: Region, schedule: fn([Node]) -> List<Int>) -> Timeline {
   zeros = List.filled(program.code.size, 0)
-  var timeline = Timeline { times: zeros, laps: [], repeat_cycles: Map() }
+  var timeline = Timeline { delay: 0, times: zeros, laps: [], repeat_cycles: Map() }
 
   // The first instruction of the largest timed section that holds each one. Its time counts from
   // there.
@@ -43,7 +44,8 @@ pub fn build(program: Program, region: Region, schedule: fn([Node]) -> List<Int>
   }
 
   timeline.add_section(program, region, region.order, edit leaders, schedule)
-  check_length(program, timeline.times[program.end])
+  timeline.delay = timeline.times[program.end]
+  check_length(program, timeline.delay)
   timeline
 }
 
@@ -131,7 +133,7 @@ pub fn Spread.is_even(self) -> Bool { @quickest == @slowest }
 
 pub fn measure(program: Program, region: Region) -> Spread {
   Spread {
-    quickest: build(program, region, quickest).times[program.end],
-    slowest: build(program, region, slowest).times[program.end],
+    quickest: build(program, region, quickest).delay,
+    slowest: build(program, region, slowest).delay,
   }
 }

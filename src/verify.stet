@@ -80,7 +80,7 @@ pub fn timing_evidence(program: Program, found: Region) -> Evidence {
   slowest = timeline.build(program, found, timeline.slowest)
   var stages: List<Stage> = found.leads_to_end.map(leads => if leads { :untimed } else { :astray })
   for at in found.order {
-    base = slowest.times[program.end] - slowest.times[at]
+    base = slowest.delay - slowest.times[at]
     stages[at] = :timed(Remaining { base, laps: [0; register_count] })
   }
 
