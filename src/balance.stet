@@ -14,9 +14,8 @@ import ./promises { is_balanced, is_balanced_form }
 import ./refusal { Refusal }
 import ./region { Exit, Region }
 import ./rewrite { Patch, Rewritten }
-import ./schedule
-import ./search { Site }
-import ./timeline { Spread, Timeline }
+import ./schedule { Plan }
+import ./timeline { Spread }
 import ./timing_check { Cycles }
 import ./verify
 
@@ -63,47 +62,43 @@ fn pad(listing: Listing) -> Balanced {
   found = region.find(program)
   before = measure(program, found)
   live = liveness.find(program)
-  var sites = schedule.sites_of(program, live), prices = Prices.new(), spare_cycles: Int? = none
-  planned = if listing.delay is some(asked) {
-    sites = fixed_delay.shared_sites(program, found, sites)
-    plan = fixed_delay.plan(program, found, sites, asked, edit prices)
-    spare_cycles = asked.cycles - plan.shortest
-    plan.timeline
-  } else {
-    timeline.build(program, found, nodes => schedule.choose(nodes, sites, edit prices))
+  var prices = Prices.new()
+  plan = match listing.delay {
+    some(asked) => fixed_delay.plan(program, found, live, asked, edit prices)
+    none => schedule.plan(program, found, live, edit prices)
   }
 
-  patches = patches_for(program, found, planned, sites, live)
-
-  sizes = patches.map(patch => patch.landing.bytes(sites[patch.at].means, edit prices))
+  patches = patches_for(program, found, plan, live)
+  sizes = patches.map(patch => patch.landing.bytes(plan.sites[patch.at].means, edit prices))
   added_bytes = sizes.sum()
   if program.bytes() + added_bytes > code_space {
     largest = sizes.find_max_by(size => size) else panic("the program fitted without padding")
     fail Refusal { reason: :no_room, at: patches[largest].at }
   }
 
-  delay_cycles = listing.delay?.cycles else planned.delay
+  delay_cycles = listing.delay?.cycles else plan.timeline.delay
   code = rewrite.apply(listing, patches, delay_cycles)
   if not verify.passes(program, code, delay_cycles, listing.delay?.time) {
     panic("the padded code failed its check")
   }
 
-  Balanced { code, delay: delay_cycles, added_bytes, spare_cycles, before, exits: found.exits }
+  Balanced {
+    code,
+    delay: delay_cycles,
+    added_bytes,
+    spare_cycles: plan.spare_cycles,
+    before,
+    exits: found.exits,
+  }
 }
 
-fn patches_for(
-  program: Program,
-  found: Region,
-  planned: Timeline,
-  sites: [Site],
-  live: [Places],
-) -> List<Patch> {
+fn patches_for(program: Program, found: Region, plan: Plan, live: [Places]) -> List<Patch> {
   var patches = List<Patch>()
   for at, edges in found.incoming {
-    arrivals = edges.map(edge => Arrival { edge, wait: planned.wait(program, edge) })
+    arrivals = edges.map(edge => Arrival { edge, wait: plan.timeline.wait(program, edge) })
     if arrivals.all(arrival => arrival.wait == 0) { continue }
     laid_out =
-      sites[at].lay_out(arrivals) else panic("a schedule only has waits that can be laid out")
+      plan.sites[at].lay_out(arrivals) else panic("a schedule only has waits that can be laid out")
     patches.push(Patch { at, arrivals, landing: laid_out, spare: live[at].complement() })
   }
 

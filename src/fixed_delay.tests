@@ -5,6 +5,7 @@ import ./helpers { source }
 import ./model
 import ./refusal { Refusal }
 import ./samples
+import ./timeline
 
 fn held(text: Str, cycles: Int) -> Balanced {
   balance.balance(assembly.parse(".delay {cycles}\n{text}"))

@@ -4,8 +4,31 @@ import ./landing
 import ./long_waits
 import ./places { Places }
 import ./program { Program }
+import ./region { Region }
 import ./search { Length, Site }
-import ./timeline { Link, Node }
+import ./timeline { Link, Node, Timeline }
+
+// When each instruction begins, and the sites at which its padding is to be laid out.
+pub data Plan {
+  timeline: Timeline,
+  sites: List<Site>,
+  spare_cycles: Int? = none,  // How much less `.delay` could have asked for.
+}
+
+// Plans the padding for a file that has no `.delay`.
+pub fn plan(program: Program, found: Region, live: [Places], edit prices: Prices) -> Plan {
+  sites = sites_of(program, live)
+  Plan { timeline: usual_timeline(program, found, sites, edit prices), sites }
+}
+
+pub fn usual_timeline(
+  program: Program,
+  found: Region,
+  sites: [Site],
+  edit prices: Prices,
+) -> Timeline {
+  timeline.build(program, found, nodes => choose(nodes, sites, edit prices))
+}
 
 pub fn sites_of(program: Program, live: [Places]) -> List<Site> {
   List.filled_by(program.code.size, at => Site {
