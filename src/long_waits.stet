@@ -39,7 +39,7 @@ pub fn relocate(start: [Int], nodes: [Node], sites: [Site], length: Length = :fr
 }
 
 fn waits_at(position: Size, times: [Int], nodes: [Node]) -> List<Int> {
-  nodes[position].links.map(link => times[position] - times[link.from] - link.cycles)
+  nodes[position].links.map(link => link.wait(position, times))
 }
 
 // What it costs to shift the point `from` and not the point `to`. It's none if that can't be done.

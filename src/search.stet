@@ -5,7 +5,7 @@
 // starts from the times that it's given, and shifts nodes for as long as that helps.
 import ./delay { Means, Prices }
 import ./landing { Arrival, Landing }
-import ./timeline { Node }
+import ./timeline { Link, Node }
 
 // What padding in front of an instruction has to work with.
 pub data Site {
@@ -43,7 +43,7 @@ type Search {
   length: Length,
 }
 
-type Outlet { to: Size, cycles: Int }
+type Outlet { to: Size, link: Link }
 
 // The nodes that a shift has moved, and the times that they had.
 type Moved = Map<Size, Int>
@@ -105,7 +105,7 @@ fn Search.new(
 ) -> Search {
   var outgoing = List.filled(nodes.size, List<Outlet>())
   for to, node in nodes {
-    for link in node.links { outgoing[link.from].push(Outlet { to, cycles: link.cycles }) }
+    for link in node.links { outgoing[link.from].push(Outlet { to, link }) }
   }
 
   var search = Search { nodes, sites, outgoing, times: [], bytes: [], length }
@@ -124,10 +124,7 @@ fn Search.new(
 // Returns the bytes of padding in front of a node, or none if its waits can't be laid out.
 fn Search.price(self, position: Size, edit prices: Prices) -> Int? {
   node = @nodes[position]
-  arrivals = node.links.map(link => {
-    Arrival { edge: link.edge, wait: @times[position] - @times[link.from] - link.cycles }
-  })
-
+  arrivals = node.links.map(link => Arrival { edge: link.edge, wait: link.wait(position, @times) })
   site = @sites[node.at]
   (try site.lay_out(arrivals)).bytes(site.means, edit prices)
 }
@@ -165,13 +162,9 @@ fn Search.waits_beside(self, moved: Moved, direction: Int) -> List<Int> {
 // Visits the nodes that are linked after this one (1) or before it (-1), with the wait between.
 fn Search.each_neighbor(self, position: Size, direction: Int, visit: fn(Size, Int)) {
   if direction > 0 {
-    for outlet in @outgoing[position] {
-      visit(outlet.to, @times[outlet.to] - @times[position] - outlet.cycles)
-    }
+    for outlet in @outgoing[position] { visit(outlet.to, outlet.link.wait(outlet.to, @times)) }
   } else {
-    for link in @nodes[position].links {
-      visit(link.from, @times[position] - @times[link.from] - link.cycles)
-    }
+    for link in @nodes[position].links { visit(link.from, link.wait(position, @times)) }
   }
 }
 

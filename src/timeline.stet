@@ -15,6 +15,9 @@ pub data Node { at: Size, links: List<Link> }
 // A way into a node, from the earlier one at position `from`. It takes `cycles` with no padding.
 pub data Link { from: Size, cycles: Int, edge: Edge }
 
+// Returns the cycles of padding that a link into the node at `to` needs, given each node's time.
+pub fn Link.wait(self, to: Size, times: [Int]) -> Int { times[to] - times[@from] - @cycles }
+
 pub type Timeline {
   pub readonly delay: Int,        // From the start mark to the end mark.
   pub readonly times: List<Int>,  // For each instruction. In a loop, it's the time on the last lap.
