@@ -1,4 +1,5 @@
 // Reads and writes assembly language. README.md has the syntax.
+import ./padding_syntax
 import ./places { Places }
 import ./processor { Binary, Condition, Instruction, Place, Register, Source, Space, Unary }
 import ./processor { carry_flag, code_space, zero_flag }
@@ -13,8 +14,7 @@ pub data Listing {
   line_of: List<Size>,  // Each instruction's index in `lines`.
   labels: Map<Text, Size>,
   delay: Delay?,
-  // The instructions whose lines have no label, and just `; padding` after them.
-  padding: Set<Size>,
+  padding: Set<Size>,  // The instructions whose lines look like padding.
 }
 
 // What a `.delay` directive asks for, and its index in the lines. If it was given as a time,
@@ -114,7 +114,7 @@ fn Outline.add_line(edit self, index: Size, line: Str) {
   if statement.starts_with(".") {
     @add_directive(index, statement)
   } else if not statement.is_empty() {
-    if not code.has(':') and comment?.trim_end() == " padding" { @padding.add(@statements.size) }
+    if padding_syntax.is_padding(code, comment) { @padding.add(@statements.size) }
     @statements.push(statement)
     @line_of.push(index)
   }
@@ -290,15 +290,6 @@ fn parse_source(word: Str) -> Source {
 // Returns a name for each instruction that has any. It's the one that's written last.
 pub fn names_of(labels: Map<Text, Size>) -> Map<Size, Text> {
   Map.of_pairs(labels.map((label, at) => (at, label)))
-}
-
-// Returns the next of `pad1`, `pad2` and so on that isn't taken. `count` is the last number tried.
-pub fn new_label(taken: Map<Text, Size>, edit count: Int) -> Text {
-  loop {
-    count += 1
-    label = "pad{count}"
-    if not taken.has(label) { return label }
-  }
 }
 
 // Returns where the label is in a line that holds a jump. It's the last word before any comment.

@@ -4,6 +4,7 @@ import ./countdowns
 import ./finish_check
 import ./landing { is_fallen_into }
 import ./liveness
+import ./padding_syntax
 import ./processor { place_count }
 import ./program { Edge, Program }
 import ./promises { does_the_same, is_as_given, mark_goes_to }
@@ -184,19 +185,12 @@ fn check_values(program: Program, evidence: value_check.Evidence) {
   }
 }
 
-// Returns the name if the line has just a label such as `pad1:`.
-fn padding_label(line: Str) -> Str? {
-  name = (try line.trim().strip_suffix(":")).trim_end()
-  digits = try name.strip_prefix("pad")
-  if not digits.is_empty() and digits.bytes.all(byte => byte.is_digit()) { name } else { none }
-}
-
 fn Survey.own_text(self) -> Text {
   var dropped_lines = Set<Size>(), dropped_labels = Set<Text>()
   for at in @listing.padding {
     index = @listing.line_of[at]
     dropped_lines.add(index)
-    if index > 0 and padding_label(@listing.lines[index - 1]) is some(name) {
+    if index > 0 and padding_syntax.label_on(@listing.lines[index - 1]) is some(name) {
       dropped_lines.add(index - 1)
       dropped_labels.add(name)
     }
@@ -224,7 +218,10 @@ fn Survey.retargeted_lines(self, labels: Map<Text, Size>) -> List<Text> {
     (index, own) = (@listing.line_of[at], @destination(target))
     if labels.get(assembly.target_of(@listing.lines[index])) == own { continue }
 
-    if not names.has(own) { names[own] = assembly.new_label(labels, edit labels_made) }
+    if not names.has(own) {
+      names[own] = padding_syntax.new_label(labels, edit labels_made)
+    }
+
     lines[index] = assembly.with_target(lines[index], names.get(own) else panic("it has one now"))
   }
 

@@ -1,6 +1,7 @@
 // Writes the padding into the user's text.
 import ./assembly { Listing }
 import ./landing { Arrival, Ladder, Landing }
+import ./padding_syntax
 import ./places { Places }
 import ./processor { Instruction }
 import ./value_check { Origin }
@@ -91,7 +92,9 @@ fn Writer.label_rungs(edit self, patch: Patch) -> RungLabels {
   labels
 }
 
-fn Writer.new_label(edit self) -> Text { assembly.new_label(@listing.labels, edit @labels_made) }
+fn Writer.new_label(edit self) -> Text {
+  padding_syntax.new_label(@listing.labels, edit @labels_made)
+}
 
 fn Writer.add_near_ladder(edit self, patch: Patch, labels: RungLabels) {
   if patch.landing.has_bypass {
@@ -124,5 +127,5 @@ fn Writer.add_ladder(edit self, patch: Patch, ladder: Ladder, labels: RungLabels
 
 fn Writer.add_padding(edit self, patch: Patch, instruction: Instruction, label: Str) {
   @origins.push(Origin { at: patch.at, is_padding: true })
-  @text.add("        {assembly.format(instruction, label).pad_end(23)} ; padding\n")
+  @text.add("{padding_syntax.line(assembly.format(instruction, label))}\n")
 }
