@@ -37,13 +37,13 @@ pub fn balance(listing: Listing) -> Balanced {
   if listing.delay is none or listing.padding.is_empty() { return pad(listing) }
 
   stripped = old_padding.take_out(listing)
-  positions = stripped.positions
+  given_at = stripped.given_at
   var balanced = pad(Listing { ..stripped.listing, delay: listing.delay }) catch Refusal(refusal) {
-    fail Refusal { ..refusal, at: positions[refusal.at] }
+    fail Refusal { ..refusal, at: given_at[refusal.at] }
   }
 
   for edit exit in balanced.exits {
-    exit.edge = Edge { ..exit.edge, from: positions[exit.edge.from], to: positions[exit.edge.to] }
+    exit.edge = Edge { ..exit.edge, from: given_at[exit.edge.from], to: given_at[exit.edge.to] }
   }
 
   balanced.removed = stripped.removed

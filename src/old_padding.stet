@@ -14,23 +14,34 @@ import ./value_check { Origin }
 
 pub data Stripped {
   listing: Listing,
-  positions: List<Size>,  // Where each of its instructions was in the given program.
-  given: Program,         // With each mark on the instruction that now has it.
+  given_at: List<Size>,  // Where each of its instructions was in the given program.
+  given: Program,        // With each mark on the instruction that now has it.
   removed: Removed,
 }
 
 // `untimed` has the positions of the padding outside the marks, in order. Nothing replaces those.
 pub data Removed { bytes: Int, untimed: List<Size> }
 
-// Where the old padding leads. The user's own instructions are numbered as they will be without it.
+// Where the old padding leads. An own instruction is one of the user's. Every position here is one
+// in the given program, old padding and all.
 type Survey {
   listing: read Listing,
-  positions: List<Size>,  // For each own instruction.
-  next_own: List<Size>,   // For each position, the first own instruction at or after it.
-  leads_to: List<Int?>,   // For each position, an own instruction that can be the first to follow.
+  own: List<Size>,  // The own instructions, in order.
+  // For each position, the first own instruction at or below it in the text.
+  next_own: List<Size?>,
+  leads_to: List<Size?>,  // For each position, an own instruction that can be the first to run.
   entries: List<Int>,     // The positions that the caller and the own instructions lead to.
   can_run: List<Bool>,    // For each position, whether those lead there.
   edges: List<Edge>,      // Those that leave padding that can run.
+}
+  claim every at, next in @next_own {
+    if next is some(own) { is_next_own(@listing, at, own) }
+  }
+
+spec fn is_next_own(listing: Listing, at: Int, own: Int) -> Bool {
+  0 <= at <= own < listing.program.code.size
+    and not listing.padding.has(own)
+    and every between in at..own { listing.padding.has(between) }
 }
 
 pub fn take_out(listing: Listing) -> Stripped {
@@ -52,7 +63,7 @@ pub fn take_out(listing: Listing) -> Stripped {
   }
 
   own = assembly.parse(survey.own_text()) catch _ { panic("what's left is still a program") }
-  evidence = value_check.Evidence { origins: survey.origins(), live: liveness.find(own.program) }
+  evidence = value_check.Evidence { origins: origins(survey), live: liveness.find(own.program) }
   check_values(program, evidence)
   is_right = value_check.behaves_alike(own.program, given, evidence)
     and finish_check.always_descends(given, evidence.origins, levels)
@@ -66,28 +77,48 @@ pub fn take_out(listing: Listing) -> Stripped {
     finish_check.ceiling(levels.size),
   )
   removed = Removed { bytes: program.bytes() - own.program.bytes(), untimed: survey.untimed() }
-  Stripped { listing: own, positions: survey.positions, given, removed }
+  Stripped { listing: own, given_at: survey.own, given, removed }
 }
 
 fn Survey.new(listing: Listing) -> Survey {
   program = listing.program
-  var positions = List<Size>(), next_own = List<Size>()
-  var entries: List<Int> = [0], edges = List<Edge>()
+  var own = List<Size>(), entries: List<Int> = [0], edges = List<Edge>()
   for at in 0..program.code.size {
-    next_own.push(positions.size)
     if listing.padding.has(at) {
       edges.append(program.edges_from(at))
     } else {
-      positions.push(at)
+      own.push(at)
       for edge in program.edges_from(at) { entries.push(edge.to) }
     }
   }
 
   routes = graph_of(program, edges)
-  leads_to = routes.first_goal(positions.map(at => Int(at)))
+  leads_to = routes.first_goal(own.map(at => Int(at))).map(goal => goal.map(index => own[index]))
   can_run = routes.reached(entries)
   edges.retain(edge => can_run[edge.from])
-  Survey { listing, positions, next_own, leads_to, entries, can_run, edges }
+  Survey { listing, own, next_own: find_next_own(listing), leads_to, entries, can_run, edges }
+}
+
+fn find_next_own(listing: Listing) -> List<Size?> {
+  claim every at, next in result {
+    if next is some(own) { is_next_own(listing, at, own) }
+  }
+
+  size = listing.program.code.size
+  var next_own: List<Size?> = List.filled(size, none)
+  for at in reverse 0..size {
+    invariant next_own.size == size and every position, next in next_own {
+      if next is some(own) { is_next_own(listing, position, own) }
+    }
+
+    if not listing.padding.has(at) {
+      next_own[at] = at
+    } else if at + 1 < size {
+      next_own[at] = next_own[at + 1]
+    }
+  }
+
+  next_own
 }
 
 fn Survey.check_instructions(self) {
@@ -123,39 +154,36 @@ fn Survey.moved_mark(self, mark: Size, other: Size) -> Size {
 
   if not @listing.padding.has(mark) { return mark }
 
-  (program, own) = (@listing.program, @next_own[mark])
-  moved = own_after(@listing, mark) else fail Refusal { reason: :padding_is_marked, at: mark }
+  program = @listing.program
+  moved = @next_own[mark] else fail Refusal { reason: :padding_is_marked, at: mark }
   up_to_mark = graph_of(program, @edges.filter(edge => edge.from != mark))
   can_pass = @can_run[mark]
-    and @leads_to[mark] == own
-    and @next_own[other] != own
+    and @leads_to[mark] == moved
+    and @next_own[other] != moved
     and not up_to_mark.reached(@entries)[moved]
     and not up_to_mark.reached(program.edges_from(mark).map(edge => Int(edge.to)))[mark]
   if not can_pass { fail Refusal { reason: :padding_is_marked, at: mark } }
   moved
 }
 
-// Returns the position of the first own instruction from `from` on.
-fn own_after(listing: Listing, from: Size) -> Size? {
-  for at in from..listing.program.code.size {
-    if not listing.padding.has(at) { return at }
-  }
-
-  none
-}
-
 fn Survey.destination(self, at: Size) -> Size {
   @leads_to[at] else panic("padding that can run has been found to finish")
 }
 
-fn Survey.origins(self) -> List<Origin> {
-  List.filled_by(@listing.program.code.size, at => {
-    is_padding = @listing.padding.has(at)
-    if is_padding and not @can_run[at] {
-      return Origin { at: 0, is_padding: false, can_run: false }
-    }
+// Padding that can't run has no origin, as it may lead nowhere. It isn't called padding either, or
+// `finish_check` would want it to finish. `value_check` only makes sure that nothing leads to it.
+const never_runs = Origin { at: 0, is_padding: false, can_run: false }
 
-    Origin { at: @destination(at), is_padding }
+// Returns, for each given instruction, the one in the stripped program that it is or leads to.
+fn origins(survey: Survey) -> List<Origin> {
+  size = survey.listing.program.code.size
+  var stripped_at: List<Size> = List.filled(size, 0)
+  for index, at in survey.own { stripped_at[at] = index }
+
+  List.filled_by(size, at => {
+    is_padding = survey.listing.padding.has(at)
+    if is_padding and not survey.can_run[at] { return never_runs }
+    Origin { at: stripped_at[survey.destination(at)], is_padding }
   })
 }
 
@@ -196,10 +224,13 @@ fn Survey.own_text(self) -> Text {
     }
   }
 
-  // A label of the user's that was on padding now belongs to the next own instruction.
+  // A label of the user's that was on padding now belongs to the next own instruction, if there's
+  // one.
+  past_end = @listing.program.code.size
   var labels = Map<Text, Size>()
   for label, at in @listing.labels {
-    if not dropped_labels.has(label) { labels[label] = @next_own.get(at) else @positions.size }
+    if dropped_labels.has(label) { continue }
+    labels[label] = if at < past_end { @next_own[at] else past_end } else { past_end }
   }
 
   var text = ""
@@ -213,7 +244,7 @@ fn Survey.own_text(self) -> Text {
 // Sends each jump into padding to where that led. If that has no label, its line gets one above it.
 fn Survey.retargeted_lines(self, labels: Map<Text, Size>) -> List<Text> {
   var lines = @listing.lines, names = assembly.names_of(labels), labels_made = 0
-  for at in @positions {
+  for at in @own {
     :jump(_, target) = @listing.program.code[at] else continue
     (index, own) = (@listing.line_of[at], @destination(target))
     if labels.get(assembly.target_of(@listing.lines[index])) == own { continue }
@@ -227,7 +258,7 @@ fn Survey.retargeted_lines(self, labels: Map<Text, Size>) -> List<Text> {
 
   for own, name in names {
     if labels.has(name) { continue }
-    edit line = lines[@listing.line_of[@positions[own]]]
+    edit line = lines[@listing.line_of[own]]
     line = "{name}:\n{line}"
   }
 
