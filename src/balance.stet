@@ -26,7 +26,7 @@ pub data Balanced {
   spare_cycles: Int?,  // How much less `.delay` could have asked for.
   before: Spread,
   exits: List<Exit>,
-  removed: Removed? = none,  // The old padding, if any was taken out.
+  removed: Removed = Removed {},
 }
 
 // The positions in the result, and in a refusal, are those of the listing that was given.

@@ -8,8 +8,8 @@ import ./measure as measuring
 import ./promises { always_takes, figure, has_loop_of_unknown_length, has_old_padding }
 import ./promises { is_as_asked, is_balanced_form }
 import ./refusal { Refusal }
-import ./region { Exit }
-import ./timeline { Spread }
+import ./region
+import ./report { describe_exits, describe_spread, in_cycles }
 import ./timing_check { Cycles }
 
 // The only code that's ever written is a balanced form of what was read.
@@ -69,7 +69,7 @@ fn refused(file: cli.FileOrDash, listing: Listing, refusal: Refusal) -> Failure 
 }
 
 fn too_short(file: cli.FileOrDash, refusal: TooShort) -> Failure {
-  reason = "too short: the shortest delay is {refusal.shortest.with_noun("cycle", "cycles")}"
+  reason = "too short: the shortest delay is {in_cycles(refusal.shortest)}"
   Failure { outcome: :refused, message: "{place_in(file, refusal.asked.line)}: {reason}" }
 }
 
@@ -83,21 +83,6 @@ fn write_code(out: cli.File?, text: Str) {
   }
 }
 
-fn describe_spread(spread: Spread) -> Text {
-  if spread.is_even() {
-    return "every route takes {spread.slowest.with_noun("cycle", "cycles")}"
-  }
-
-  "routes take {spread.quickest.with_commas()} to {spread.slowest.with_commas()} cycles"
-}
-
-fn describe_exits(listing: Listing, exits: [Exit]) -> List<Text> {
-  exits.map(exit => {
-    fate = if exit.can_go_back { "can go back to .start" } else { "never reaches .end" }
-    "line {listing.line_of[exit.edge.from] + 1}: a route leaves here and {fate}, so it isn't timed"
-  })
-}
-
 fn measure(file: cli.FileOrDash) -> Outcome {
   listing = read_listing(file, is_to_balance: false)
   found = region.find(listing.program) catch e { fail refused(file, listing, e) }
@@ -105,7 +90,7 @@ fn measure(file: cli.FileOrDash) -> Outcome {
   print("{describe_spread(spread)}\n")
   var outcome: Outcome = if spread.is_even() { :done } else { :uneven }
   if listing.delay is some(asked) and not (spread.is_even() and spread.slowest == asked.cycles) {
-    print(".delay asks for {asked.cycles.with_noun("cycle", "cycles")}\n")
+    print(".delay asks for {in_cycles(asked.cycles)}\n")
     outcome = :uneven
   }
 
@@ -123,28 +108,7 @@ fn balance(file: cli.FileOrDash, out: cli.File?) -> Outcome {
   }
 
   write_code(out, balanced.code.text)
-  io.print_error(
-    [
-      "before: {describe_spread(balanced.before)}",
-      "after:  {describe_spread(Spread { quickest: balanced.delay, slowest: balanced.delay })}",
-      "added:  {balanced.added_bytes.with_noun("byte", "bytes")}",
-    ].join("\n")
-  )
-  if balanced.spare_cycles is some(spare) {
-    io.print_error("spare:  {spare.with_noun("cycle", "cycles")}")
-  }
-
-  if balanced.removed is some(removed) {
-    io.print_error("old:    {removed.bytes.with_noun("byte", "bytes")} of padding taken out")
-  }
-
-  for note in describe_exits(listing, balanced.exits) { io.print_error(note) }
-  if balanced.removed is some(removed) {
-    for at in removed.untimed {
-      io.print_error("line {listing.line_of[at] + 1}: old padding outside the marks is taken out")
-    }
-  }
-
+  io.print_error(report.summary(listing, balanced).join("\n"))
   :done
 }
 

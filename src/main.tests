@@ -3,7 +3,7 @@ import random
 import server/scenarios { CommandResult, read_file, run_command, write_file }
 import ./helpers { source }
 import ./model
-import ./program { Program }
+import ./report { goes_back }
 import ./samples
 
 fn with_tool(scene: fn()) {
@@ -158,7 +158,6 @@ test "input that can't be read gives 2" with scenarios {
   })
 }
 
-const goes_back = "a route leaves here and can go back to .start, so it isn't timed"
 const wait = "wait: in r0, 0 | tst r0 | jz wait"
 const stamp = "stamp: in r0, 3 | out 4, r0 | jmp wait"
 
@@ -201,62 +200,6 @@ test "polling that isn't the wait is refused" with scenarios {
     expect result.exit_code == 3 and result.stdout == ""
     expect result.stderr.contains("loop of unknown length")
   })
-}
-
-// Returns the timed instructions that can come round again, without leaving the timed routes.
-fn looping(program: Program, timed: Set<Int>) -> Set<Int> {
-  stops =
-    List.filled_by(program.code.size, at => at).filter(at => at == program.end or not timed.has(at))
-  timed.filter(at => {
-    at != program.end and model.reached(program, model.successors(program, at), stops).has(at)
-  })
-}
-
-fn expected_notes(listing: Listing, timed: Set<Int>) -> List<Text> {
-  program = listing.program
-  var notes = List<Text>()
-  for at in timed.keys().sorted() {
-    for next in model.successors(program, at) {
-      if at == program.end or timed.has(next) { continue }
-      note = if model.reached(program, [next], []).has(program.start) {
-        goes_back
-      } else {
-        "a route leaves here and never reaches .end, so it isn't timed"
-      }
-
-      notes.push("line {listing.line_of[at] + 1}: {note}")
-    }
-  }
-
-  notes
-}
-
-test "a tangle is only refused for a loop on a timed route, and each way out is reported" {
-  var going_back = 0, restarting = 0
-  for seed in u64(0)..10_000 {
-    listing = assembly.parse(samples.tangle(seed))
-    program = listing.program
-    timed = model.timed(program)
-    if timed.is_empty() or not model.reached(program, [0], []).has(program.start) { continue }
-
-    in_loops = looping(program, timed)
-    if in_loops.has(program.start) {
-      expect region.find(program) fails Refusal { .. }
-      restarting += 1
-      continue
-    }
-
-    result = balancing.balance(listing) catch Refusal(refusal) {
-      expect not in_loops.is_empty() and refusal.reason != :start_in_loop
-      continue
-    }
-
-    notes = describe_exits(listing, result.exits)
-    expect notes == expected_notes(listing, timed)
-    if notes.any(note => note.ends_with(goes_back)) { going_back += 1 }
-  }
-
-  expect going_back > 100 and restarting > 100
 }
 
 test "a carriage return with no line feed is bad input" with scenarios {

@@ -22,8 +22,8 @@ pub data Stripped {
   removed: Removed,
 }
 
-// `untimed` has the positions of the padding outside the marks, in order.
-pub data Removed { bytes: Int, untimed: List<Size> }
+// The old padding that was taken out. `untimed` has the positions of what was outside the marks.
+pub data Removed { bytes: Int = 0, untimed: List<Size> = [] }
 
 pub fn take_out(listing: Listing) -> Stripped {
   require listing.delay is not none
