@@ -20,46 +20,6 @@ pub spec fn is_in_padding(padded: Program, origins: [Origin], world: World, step
   origins.get(run(padded.code, world, steps).at) is some(origin) and origin.is_padding
 }
 
-// How many of a padded program's first steps weren't padding.
-pub spec fn own_steps(padded: Program, origins: [Origin], world: World, steps: Int) -> Int {
-  claim result >= 0
-
-  if steps <= 0 { return 0 }
-  own_steps(padded, origins, world, steps - 1)
-    + if is_in_padding(padded, origins, world, steps - 1) { 0 } else { 1 }
-}
-
-// If the check passes, then the two programs keep in step in every run, apart from the padding.
-pub proof fn padding_is_harmless(
-  original: Program,
-  padded: Program,
-  evidence: Evidence,
-  world: World,
-  steps: Int,
-) {
-  require behaves_alike(original, padded, evidence)
-
-  spec now = run(padded.code, world, steps)
-  spec before = run(original.code, world, own_steps(padded, evidence.origins, world, steps))
-
-  // Memory and the ports see the same accesses, with the same values, in the same order.
-  claim now.accesses == before.accesses
-
-  // It returns where the original does, and the caller gets the same values.
-  claim if padded.code.get(now.at) == :ret {
-    original.code.get(before.at) == :ret and every place in 0..place_count {
-      original.scratch.has(place) or now.values[place] == before.values[place]
-    }
-  }
-
-  // The marks are on the same instructions.
-  claim evidence.origins.get(now.at) is some(origin)
-    and (now.at == padded.start) == (before.at == original.start and not origin.is_padding)
-    and (now.at == padded.end) == (before.at == original.end and not origin.is_padding)
-
-  keeps_in_step(original, padded, evidence, world, steps)
-}
-
 // Returns true if no run stays in padding for more than `limit` steps at a time.
 pub spec fn padding_finishes(padded: Program, origins: [Origin], limit: Int) -> Bool {
   every world: World {
@@ -73,7 +33,7 @@ pub spec fn padding_finishes(padded: Program, origins: [Origin], limit: Int) -> 
   }
 }
 
-// If the padding also finishes, then only their timing can tell the two programs apart.
+// If the check passes and the padding finishes, then only timing can tell the two programs apart.
 pub proof fn behavior_is_kept(original: Program, padded: Program, evidence: Evidence, limit: Int) {
   require behaves_alike(original, padded, evidence)
   require padding_finishes(padded, evidence.origins, limit)

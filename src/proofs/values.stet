@@ -2,6 +2,15 @@
 // both.
 part of value_check
 
+// How many of a padded program's first steps weren't padding.
+spec fn own_steps(padded: Program, origins: [Origin], world: World, steps: Int) -> Int {
+  claim result >= 0
+
+  if steps <= 0 { return 0 }
+  own_steps(padded, origins, world, steps - 1)
+    + if is_in_padding(padded, origins, world, steps - 1) { 0 } else { 1 }
+}
+
 spec fn corresponds(evidence: Evidence, now: State, before: State) -> Bool {
   0 <= now.at < evidence.origins.size
     and evidence.origins[now.at].can_run
