@@ -1,15 +1,27 @@
 import random
 import ./emulator
-import ./helpers { source }
+import ./helpers { heading, source }
 import ./model
-import ./samples
+import ./samples { BlockSize }
 
 fn balanced(lines: Str) -> Balanced { balance(assembly.parse(source(lines))) }
 
-// Returns the balanced code in the form that the tests write it.
-fn code_of(lines: Str) -> Text {
-  balanced(lines).code.text
-    .lines()[1..]
+// Balances the text with a `.delay` of that many cycles.
+pub fn held(text: Str, cycles: Int) -> Balanced {
+  balance(assembly.parse(".delay {cycles}\n{text}"))
+}
+
+// Balances the text with a `.delay` that's `extra` cycles more than it would take without one.
+fn held_above_usual(text: Str, extra: Int) -> Balanced {
+  held(text, balance(assembly.parse(text)).delay + extra)
+}
+
+// Returns the balanced code in the form that the tests write it, without its first line or the
+// `.delay` that `cycles` adds.
+pub fn code_of(lines: Str, cycles: Int? = none) -> Text {
+  result = if cycles is some(asked) { held(source(lines), asked) } else { balanced(lines) }
+  result.code.text.lines()[1..]
+    .filter(line => cycles is none or not line.starts_with(".delay"))
     .map(line => line.trim_suffix("; padding").trim())
     .join(" | ")
 }
@@ -29,8 +41,6 @@ test "new labels skip all that are taken" {
   expect balanced(lines).code.text.lines().filter(line => line.ends_with(":")).sorted()
     == ["pad3:", "pad5:"]
 }
-
-const heading = "; evenpath: every route from .start to .end takes"
 
 test "an old delay line is dropped wherever it is, and a comment with its words is kept" {
   own = "  {heading} 9 cycles on rev A"
@@ -156,8 +166,6 @@ test "the first line gives the delay, however long, in place of an old one" {
     == source("{heading} {figure} | {lasting(cycles)}")
 }
 
-type BlockSize = Int where 0 <= it <= 16
-
 test "every route takes the reported delay" (seed: u64, size: BlockSize) {
   result = balance(assembly.parse(samples.firmware(seed, size)))
   expect model.route_lengths(assembly.parse(result.code.text).program).keys() == [result.delay]
@@ -266,18 +274,11 @@ test "any tangle of jumps is balanced or refused" {
   expect padded > 200
 }
 
-const pulse: [u8] = embed "../examples/pulse.s"
-
 test "the example gives the figures in README.md" {
-  result = balance(assembly.parse(pulse.utf8() else panic("the example is text")))
+  result = balance(assembly.parse(samples.pulse()))
   expect result.before == Spread { quickest: 12, slowest: 221 }
   expect result.delay == 253 and result.added_bytes == 9
   expect model.route_lengths(assembly.parse(result.code.text).program).keys() == [253]
-}
-
-// Balances the text with a `.delay` that's a little more than it would take without one.
-fn held(text: Str, more: Int) -> Balanced {
-  balance(assembly.parse(".delay {balance(assembly.parse(text)).delay + more}\n{text}"))
 }
 
 fn check_same_again(once: Balanced) {
@@ -290,8 +291,8 @@ fn check_same_again(once: Balanced) {
 test "with .delay, balancing again gives the same text" (seed: u64, size: BlockSize, more: u16) {
   plain = samples.firmware(seed, size)
   for text in [plain, samples.restyled(plain, seed)] {
-    check_same_again(held(text, 0))
-    check_same_again(held(text, more))
+    check_same_again(held_above_usual(text, 0))
+    check_same_again(held_above_usual(text, more))
   }
 }
 
@@ -305,7 +306,7 @@ test "edited firmware is refused, or keeps its delay and does what it did" {
   set_time_limit(120s)
   var accepted = 0, refused = 0
   for seed in u64(0)..1500 {
-    once = held(samples.firmware(seed, 6), 900)
+    once = held_above_usual(samples.firmware(seed, 6), 900)
     text = samples.edited(once.code.text, seed)
     listing = assembly.parse(text) catch _ { continue }
     if listing.delay is none { continue }
@@ -331,7 +332,7 @@ test "edited firmware is refused, or keeps its delay and does what it did" {
 test "an edited tangle is balanced or refused" {
   var accepted = 0
   for seed in u64(0)..6000 {
-    once = held(samples.tangle(seed), Int(seed % 40)) catch _ { continue }
+    once = held_above_usual(samples.tangle(seed), Int(seed % 40)) catch _ { continue }
     check_same_again(once)
     listing = assembly.parse(samples.edited(once.code.text, seed)) catch _ { continue }
     if listing.delay is none { continue }
@@ -343,7 +344,7 @@ test "an edited tangle is balanced or refused" {
 }
 
 test "the example gives the figures in README.md with .delay too" {
-  text = pulse.utf8() else panic("the example is text")
+  text = samples.pulse()
   result = balance(assembly.parse("{text}.delay 1000"))
   expect result.added_bytes == 15 and result.spare_cycles == 747
 }
@@ -354,7 +355,7 @@ test "a delay that's given as a time gets the same padding as in cycles, and kee
   more: u16,
 ) {
   text = samples.firmware(seed, size)
-  in_cycles = held(text, more)
+  in_cycles = held_above_usual(text, more)
   time = "{in_cycles.delay * 125}ns at 8MHz"
   expected =
     in_cycles.code.text.replace("\n.delay {in_cycles.delay}\n", " ({time})\n.delay {time}\n")

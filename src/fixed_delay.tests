@@ -1,28 +1,15 @@
-import ./balance { Balanced }
+import ./balance { code_of, held }
 import ./delay { Means }
 import ./emulator
 import ./helpers { source }
 import ./model
 import ./refusal { Refusal }
-import ./samples
+import ./samples { BlockSize }
 import ./timeline
-
-fn held(text: Str, cycles: Int) -> Balanced {
-  balance.balance(assembly.parse(".delay {cycles}\n{text}"))
-}
 
 fn shortest_of(text: Str) -> Int {
   _ = held(text, 1) catch TooShort(refusal) { return refusal.shortest }
   1
-}
-
-// Returns the code after the delay line and the directive, in the form that the tests write it.
-fn code_of(lines: Str, cycles: Int) -> Text {
-  held(source(lines), cycles).code.text
-    .lines()[1..]
-    .filter(line => not line.starts_with(".delay"))
-    .map(line => line.trim_suffix("; padding").trim())
-    .join(" | ")
 }
 
 test "routes that were already equal are lengthened" {
@@ -97,8 +84,6 @@ fn checked_shortest(text: Str) -> Int {
 
   shortest
 }
-
-type BlockSize = Int where 0 <= it <= 16
 
 test "firmware takes any delay from the shortest up, and does what it did" (
   seed: u64,

@@ -1,21 +1,19 @@
 // These tests run the real main on a simulated machine.
 import random
 import server/scenarios { CommandResult, read_file, run_command, write_file }
-import ./helpers { source }
+import ./helpers { heading, padding, source }
 import ./model
 import ./report { goes_back }
 import ./samples
 
-fn with_tool(scene: fn()) {
-  scenarios.run(main, autostart: false, () => {
-    write_file("uneven.s", source(".start | jz done | mul r0, r1 | .end | done: ret"))
-    write_file("polling.s", source("; waits | .start | nop | wait: jz wait | .end | ret"))
-    scene()
-  })
-}
+fn with_tool(scene: fn()) { scenarios.run(main, autostart: false, scene) }
+
+const uneven = ".start | jz done | mul r0, r1 | .end | done: ret"
+const polling = "; waits | .start | nop | wait: jz wait | .end | ret"
 
 test "measure says how long the routes take" with scenarios {
   with_tool(() => {
+    write_file("uneven.s", source(uneven))
     expect run_command("measure uneven.s")
       == CommandResult { exit_code: 1, stdout: "routes take 3 to 11 cycles\n" }
     expect run_command("measure -", input: source(".start | nop | .end | ret"))
@@ -55,6 +53,7 @@ test "balance writes the code, and says what it did" with scenarios {
   summary =
     "before: routes take 3 to 11 cycles\nafter:  every route takes 11 cycles\nadded:  6 bytes\n"
   with_tool(() => {
+    write_file("uneven.s", source(uneven))
     expect run_command("balance uneven.s") == CommandResult { stdout: code, stderr: summary }
     expect run_command("balance uneven.s -o even.s") == CommandResult { stderr: summary }
     expect read_file("even.s") == code
@@ -117,6 +116,7 @@ test "balance says where a route leaves" with scenarios {
 
 test "nothing is written for code that's refused" with scenarios {
   with_tool(() => {
+    write_file("polling.s", source(polling))
     expect run_command("balance polling.s -o even.s").exit_code == 3
     expect read_file("even.s") is none
     expect run_command("balance polling.s").stdout == ""
@@ -125,6 +125,7 @@ test "nothing is written for code that's refused" with scenarios {
 
 test "a loop of unknown length is refused, by its line" with scenarios {
   with_tool(() => {
+    write_file("polling.s", source(polling))
     expect run_command("measure polling.s") == CommandResult {
       exit_code: 3,
       stderr: "evenpath: polling.s:4: loop of unknown length: it doesn't end with a djnz that jumps back\n",
@@ -293,11 +294,6 @@ test "listing a spare register doesn't make a delay too short" with scenarios {
   })
 }
 
-// Writes a line of padding as `balance` does.
-fn padding(instruction: Str) -> Text { "        {instruction.pad_end(23)} ; padding" }
-
-const delay_line = "; evenpath: every route from .start to .end takes"
-
 const check_again = "in r1, 3 | in r0, 0 | tst r0 | jz wait"
 
 test "a long delay goes after the check for a false pulse" with scenarios {
@@ -311,11 +307,11 @@ test "a long delay goes after the check for a false pulse" with scenarios {
   })
 }
 
-test "so does a single cycle" with scenarios {
+test "a single added cycle goes after the check for a false pulse" with scenarios {
   (head, tail) = (".delay 13 | {wait} | .start | {check_again}", ".end | out 4, r1 | jmp wait")
   with_tool(() => {
     expect run_command("balance -", input: source("{head} | {tail}")).stdout
-      == source("{delay_line} 13 cycles | {head} | {padding("nop")} | {tail}")
+      == source("{heading} 13 cycles | {head} | {padding("nop")} | {tail}")
   })
 }
 
@@ -329,7 +325,7 @@ test "the delay stays out of a loop that a later lap can leave" with scenarios {
 }
 
 test "edited code keeps its delay, and the summary leaves out the old padding" with scenarios {
-  head = "{delay_line} 776 cycles | .delay 776 | .start |  nop"
+  head = "{heading} 776 cycles | .delay 776 | .start |  nop"
   countdown = "{padding("mov r1, 0")} | pad1: | {padding("djnz r1, pad1")}"
   tail = " mov r1, 7 |  in r0, 1 ; This was an ld. | .end |  ret"
   summary = """
@@ -356,8 +352,7 @@ test "balance says that it took out a pause of mine" with scenarios {
   with_tool(() => {
     result = run_command("balance -", input: source(text))
     expect result.exit_code == 0
-    expect result.stdout
-      == source("{delay_line} 4 cycles | {text.replace(" |  nop ; padding", "")}")
+    expect result.stdout == source("{heading} 4 cycles | {text.replace(" |  nop ; padding", "")}")
     expect result.stderr.lines()[2..] == [
       "added:  0 bytes",
       "spare:  0 cycles",
@@ -439,7 +434,7 @@ test "all old padding is counted, and each pause that's lost outside the marks g
 }
 
 test "jumps into old padding go back to my own labels" with scenarios {
-  head = "{delay_line} 9 cycles | .delay 9 | .scratch r7, z, c | .start"
+  head = "{heading} 9 cycles | .delay 9 | .scratch r7, z, c | .start"
   region = " jz pad1 |  nop ; padding for the ADC | skip: jc fix |  inc r3 |  jmp pad2 ; No fix. | fix: ld r2, 2"
   tail = "pad2: | {padding("tst r7")} | .end | stamp: ret | pad1: | {padding("jmp skip")}"
   own = region.replace("pad1", "skip").replace("pad2", "stamp")
@@ -470,7 +465,7 @@ test "a loop of unknown length is taken out, if it's all old padding and sure to
   text = source("{head} | pad1: | {padding("djnz r7, pad1")} | .end | ret")
   with_tool(() => {
     expect run_command("balance -", input: text).stdout
-      == source("{delay_line} 4 cycles | {head} | .end | ret")
+      == source("{heading} 4 cycles | {head} | .end | ret")
     measured = run_command("measure -", input: text)
     expect measured.exit_code == 3 and measured.stderr.contains("loop of unknown length")
   })
@@ -498,7 +493,7 @@ test "messages and notes give the input's lines, old padding and all" with scena
 test "without .delay, old padding stays" with scenarios {
   text = source(".start | nop | {padding("out 0, r1")} | .end | ret")
   with_tool(() => {
-    expect run_command("balance -", input: text).stdout == "{delay_line} 5 cycles\n{text}"
+    expect run_command("balance -", input: text).stdout == "{heading} 5 cycles\n{text}"
   })
 }
 
@@ -512,7 +507,7 @@ test "old padding needs no room, but only if it's about to be taken out" with sc
 
   with_tool(() => {
     expect run_command("balance -", input: "{text}.delay 1").stdout
-      == source("{delay_line} 1 cycle | .start | nop | .end | ret | .delay 1")
+      == source("{heading} 1 cycle | .start | nop | .end | ret | .delay 1")
     expect run_command("measure -", input: "{text}.delay 1") == too_big
     expect run_command("balance -", input: text) == too_big
     expect run_command("balance -", input: "{text.replace("; padding", "")}.delay 1") == too_big
@@ -559,7 +554,7 @@ test "the first line ends with the time as it was spelled, and the directive is 
   with_tool(() => {
     result = run_command("balance -", input: text)
     expect result.exit_code == 0
-    expect result.stdout == "{delay_line} 7 cycles (0.7US at 10mhz)\n{text}"
+    expect result.stdout == "{heading} 7 cycles (0.7US at 10mhz)\n{text}"
   })
 }
 
@@ -567,19 +562,17 @@ test "a new .delay replaces the old padding, and the time on the first line" wit
   (asked, note) = each(("500ns at 10000kHz", " (500ns at 10000kHz)"), ("5", ""))
   head = ".delay {asked} | .start |  in r0, 1"
   stale = "{padding("xchg r0, r0")} | {padding("nop")} | {padding("nop")}"
-  text = source("{delay_line} 10 cycles (500ns at 20MHz) | {head} | {stale} | .end |  ret")
+  text = source("{heading} 10 cycles (500ns at 20MHz) | {head} | {stale} | .end |  ret")
   with_tool(() => {
     result = run_command("balance -", input: text)
     expect result.exit_code == 0
     expect result.stdout
-      == source("{delay_line} 5 cycles{note} | {head} | {padding("nop")} | .end |  ret")
+      == source("{heading} 5 cycles{note} | {head} | {padding("nop")} | .end |  ret")
   })
 }
 
-const pulse: [u8] = embed "../examples/pulse.s"
-
 test "the summary, measure and too short stay in cycles" with scenarios {
-  text = pulse.utf8() else panic("the example is text")
+  text = samples.pulse()
   summary = """
     before: routes take 12 to 221 cycles
     after:  every route takes 1,000 cycles
@@ -609,7 +602,7 @@ test "a label of mine may be pad1, and a jump keeps its layout and comment" with
     result = run_command("balance -", input: source(text))
     expect result.exit_code == 0 and result.stderr.contains("added:  6 bytes")
     expect result.stdout
-      == source("{delay_line} 11 cycles | {text.replace("jz done", "jz pad2")} | {far}")
+      == source("{heading} 11 cycles | {text.replace("jz done", "jz pad2")} | {far}")
   })
 }
 
@@ -622,11 +615,11 @@ test "a .delay of just what the code takes without one gets the same padding" wi
   code = "{head} | .end | ret | gone: ret | {far}"
   with_tool(() => {
     expect run_command("balance -", input: source(join_before_way_out)).stdout
-      == source("{delay_line} 10 cycles | {code}")
+      == source("{heading} 10 cycles | {code}")
 
     result = run_command("balance -", input: source(".delay 10 | {join_before_way_out}"))
     expect result.exit_code == 0 and result.stderr.contains("spare:  3 cycles")
-    expect result.stdout == source("{delay_line} 10 cycles | .delay 10 | {code}")
+    expect result.stdout == source("{heading} 10 cycles | .delay 10 | {code}")
   })
 }
 
@@ -637,7 +630,7 @@ test "at any other .delay, all that's above the shortest goes after the way out"
   with_tool(() => {
     result = run_command("balance -", input: source(".delay 11 | {join_before_way_out}"))
     expect result.exit_code == 0 and result.stderr.contains("spare:  4 cycles")
-    expect result.stdout == source("{delay_line} 11 cycles | {head} | {evening} | {tail}")
+    expect result.stdout == source("{heading} 11 cycles | {head} | {evening} | {tail}")
   })
 }
 
@@ -649,7 +642,7 @@ test "the jump that takes untimed code over padding is written and counted" with
     result = run_command("balance -", input: text)
     expect result.exit_code == 0 and result.stderr.contains("added:  5 bytes")
     expect result.stdout == source(
-      "{delay_line} 16 cycles | {head} | jz pad1 | jmp lap | other: mov r1, 5 | {added} | {tail}"
+      "{heading} 16 cycles | {head} | jz pad1 | jmp lap | other: mov r1, 5 | {added} | {tail}"
     )
   })
 }
@@ -661,8 +654,7 @@ test "old padding that .end marks gets a note, and what .start marks gets none" 
   with_tool(() => {
     result = run_command("balance -", input: text)
     expect result.exit_code == 0
-    expect result.stdout
-      == source("{delay_line} 4 cycles | .delay 4 | .start | in r0, 1 | .end | ret")
+    expect result.stdout == source("{heading} 4 cycles | .delay 4 | .start | in r0, 1 | .end | ret")
     expect result.stderr.lines()[4..] == [
       "old:    3 bytes of padding taken out",
       "line 6: old padding outside the marks is taken out",

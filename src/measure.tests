@@ -2,9 +2,7 @@ import ./assembly
 import ./balance
 import ./model
 import ./refusal { Refusal }
-import ./samples
-
-type BlockSize = Int where 0 <= it <= 16
+import ./samples { BlockSize }
 
 fn spread_of(text: Str) -> Spread {
   program = assembly.parse(text).program

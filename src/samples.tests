@@ -2,6 +2,14 @@
 // loops, blocks out of line, and routes that give up or go back to wait.
 import random { Rng }
 
+// The text of the example that README.md gives figures for.
+pub fn pulse() -> Str { pulse_bytes.utf8() else panic("the example is text") }
+
+const pulse_bytes: [u8] = embed "../examples/pulse.s"
+
+// The sizes that generated tests ask `firmware` for.
+pub type BlockSize = Int where 0 <= it <= 16
+
 type Author {
   rng: Rng,
   has_false_pulses: Bool = false,

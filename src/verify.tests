@@ -1,11 +1,10 @@
-import ./helpers { program_of, source }
+import ./helpers { heading, program_of, source }
 import ./value_check { Origin }
 
 // Checks a version of a small program that has one instruction of padding.
 fn passes_with(padding: Str, delay: Cycles, stated: Str = "3 cycles", time: Text? = none) -> Bool {
   origins = [(0, false), (1, true), (1, false)].map(((at, is_padding)) => Origin { at, is_padding })
-  heading = "; evenpath: every route from .start to .end takes {stated}"
-  text = source("{heading} | .start | jz a | {padding} | .end | a: ret")
+  text = source("{heading} {stated} | .start | jz a | {padding} | .end | a: ret")
   passes(program_of(".start | jz a | .end | a: ret"), Rewritten { text, origins }, delay, time)
 }
 
@@ -30,13 +29,13 @@ test "the first line has to give the time, if and only if one was asked for" {
 }
 
 test "no other line may give a delay" {
-  stale = "; evenpath: every route from .start to .end takes 7 cycles"
+  stale = "{heading} 7 cycles"
   expect not passes_with("nop | {stale}", 3)
   expect passes_with("nop {stale} |  {stale}", 3)
 }
 
 test "a jump that isn't timed may only lead out of padding" {
-  text = source("; evenpath: every route from .start to .end takes 1 cycle | .start | nop | .end")
+  text = source("{heading} 1 cycle | .start | nop | .end")
   origins = [(0, false), (1, false), (2, true), (2, false)].map(((at, is_padding)) => Origin {
     at,
     is_padding,
