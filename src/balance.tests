@@ -26,6 +26,160 @@ pub fn code_of(lines: Str, cycles: Int? = none) -> Text {
     .join(" | ")
 }
 
+// Makes a program of `bytes` in all, from a region of `region_bytes` and code after its end mark.
+fn filled(region: Str, region_bytes: Int, bytes: Int) -> Text {
+  left = bytes - region_bytes - 1
+  "{region} | .end | a: {"mul r0, r0 | ".repeat(left / 2)}{"nop | ".repeat(left % 2)}ret"
+}
+
+// Returns a region with one route, which takes that many cycles.
+fn lasting(cycles: Int) -> Text {
+  var lines = ".start"
+  for at, instruction in delay.generate(cycles, places.empty().complement()) {
+    label = if instruction is :jump(_, head) { "l{head}" } else { "" }
+    lines.add(" | l{at}: {assembly.format(instruction, label)}")
+  }
+
+  "{lines} | .end | ret"
+}
+
+// Runs the text before and after balancing, on an emulator that shares no code with the pass.
+fn check_runs(text: Str) {
+  result = balance(assembly.parse(text))
+  emulator.check_alike(text, result.code.text, result.delay)
+}
+
+// Returns a line without the label that it jumps to, if it's a jump.
+fn without_target(line: Str) -> Text {
+  statement = line.cut(';').0.trim_end()
+  words = statement.cut_last(':').1 else statement
+  is_jump = words.words().first() is some(name) and name.lower_ascii().has('j')
+  if not is_jump { return "{line}" }
+  label = words.words().list().last() else panic("it has a first word")
+  "{statement.trim_suffix(label)}{line[statement.size..]}"
+}
+
+fn check_same_again(once: Balanced) {
+  twice = balance(assembly.parse(once.code.text))
+  expect twice.code.text == once.code.text
+  expect twice.before == once.before and twice.added_bytes == once.added_bytes
+  expect twice.spare_cycles == once.spare_cycles
+}
+
+// Every route takes the reported delay
+
+test "every route takes the reported delay" (seed: u64, size: BlockSize) {
+  result = balance(assembly.parse(samples.firmware(seed, size)))
+  expect model.route_lengths(assembly.parse(result.code.text).program).keys() == [result.delay]
+}
+
+test "the spread before is that of the real routes" (seed: u64, size: BlockSize) {
+  listing = assembly.parse(samples.firmware(seed, size))
+  lengths = model.route_lengths(listing.program).keys()
+  before = balance(listing).before
+  expect lengths.min() == before.quickest and lengths.max() == before.slowest
+}
+
+test "a wait that's too short for a jump lengthens the delay" {
+  result = balanced(".start | jz a | tst r0 | .end | a: ret")
+  expect result.before.slowest == 4 and result.delay == 6
+}
+
+// `balance` panics if what it made fails the proved checks.
+test "any tangle of jumps is balanced or refused" {
+  var padded = 0
+  for seed in u64(0)..3000 {
+    result = balance(assembly.parse(samples.tangle(seed))) catch Refusal(_) { continue }
+    if result.added_bytes > 0 { padded += 1 }
+  }
+
+  expect padded > 200
+}
+
+test "the first line gives the delay, however long, in place of an old one" {
+  (cycles, figure) = each(
+    (1, "1 cycle"),
+    (999, "999 cycles"),
+    (1001, "1,001 cycles"),
+    (4_294_967_297, "4,294,967,297 cycles"),
+    (100_000_000_000_000, "100,000,000,000,000 cycles"),
+  )
+  old_line = each("", "{heading} 7 cycles | ")
+  expect balanced("{old_line}{lasting(cycles)}").code.text
+    == source("{heading} {figure} | {lasting(cycles)}")
+}
+
+test "an old delay line is dropped wherever it is, and a comment with its words is kept" {
+  own = "  {heading} 9 cycles on rev A"
+  lines = "; Board rev B | {heading} 4 cycles | .start |  nop |  in r0, 1 | {heading} 1 cycle"
+  kept = "; Board rev B | .start |  nop |  in r0, 1 | {own} | .end |  ret"
+  expect balanced("{lines} | {own} | .end |  ret").code.text
+    == source("{heading} 5 cycles | {kept}")
+}
+
+test "old delay lines make no difference, and lines that are only like them stay" (
+  seed: u64,
+  size: BlockSize,
+) {
+  alike = [" {heading} 7 cycles", "\t{heading} 7", "nop {heading} 7", ";{heading} 7", "{heading}"]
+  var rng = random.new(seed), plain = "", stale = ""
+  for line in samples.firmware(seed, size).lines() + [""] {
+    while rng.chance(0.2) { stale.add("{heading} {rng.below(999)} cycles\n") }
+    if rng.chance(0.1) { stale.add("{heading} \r\n") }
+    var own = "{line}\n"
+    if line.ends_with(":") and rng.chance(0.3) { own.add("{alike[rng.below(alike.size)]}\n") }
+    plain.add(own)
+    stale.add(own)
+  }
+
+  code = balance(assembly.parse(stale)).code.text
+  expect code == balance(assembly.parse(plain)).code.text
+  expect code.lines()[1..].filter(line => line.contains(heading))
+    == plain.lines().filter(line => line.contains(heading))
+}
+
+test "a delay that's given as a time gets the same padding as in cycles, and keeps it" (
+  seed: u64,
+  size: BlockSize,
+  more: u16,
+) {
+  text = samples.firmware(seed, size)
+  in_cycles = held_above_usual(text, more)
+  time = "{in_cycles.delay * 125}ns at 8MHz"
+  expected =
+    in_cycles.code.text.replace("\n.delay {in_cycles.delay}\n", " ({time})\n.delay {time}\n")
+  as_time = balance(assembly.parse(".delay {time}\n{text}"))
+  expect as_time == Balanced { ..in_cycles, code: Rewritten { ..in_cycles.code, text: expected } }
+  check_same_again(as_time)
+}
+
+// The code does what it did
+
+test "balanced firmware does what it did before" (seed: u64, size: BlockSize) {
+  text = samples.firmware(seed, size)
+  check_runs(text)
+  check_runs(samples.restyled(text, seed))
+}
+
+test "padding spares a flag that's read later, when all else is free" {
+  use = each("jz b", "jnz b", "jc b", "jnc b", "adc r2, 0", "sbc r2, 0", "dec r2 | jc b")
+  choice = "djnz r0, a | jmp c | a: {"swap r3 | ".repeat(each(1..8))}c:"
+  before = ".scratch r1, z, c | in r0, 0 | and r0, 1 | in r4, 0 | sub r4, {each(0, 1)}"
+  check_runs(source("{before} | .start | {choice} | .end | {use} | out 0, r2 | b: ret"))
+}
+
+test "padding spares what only a false pulse, or the pulse after it, reads" {
+  use = "out 5, r1 | mov r1, 0 | jc c | out 6, r0 | c:"
+  (noise, wait, next) = each((use, "nop", "nop"), ("nop", use, "nop"), ("nop", "nop", use))
+  choice = "jz a | {"swap r3 | ".repeat(each(1..8))}a: in r0, 0 | tst r0 | jz b"
+  region = "in r0, 0 | {next} | in r1, 1 | shr r1 | {choice}"
+  check_runs(
+    source(".scratch r1, z, c | w: {wait} | .start | {region} | .end | ret | b: {noise} | jmp w")
+  )
+}
+
+// The user's lines are kept
+
 test "a quick route that falls in is padded where it is" {
   expect code_of(".start | jz a ; why | .end | a: ret")
     == ".start | jz a ; why | nop | .end | a: ret"
@@ -42,17 +196,25 @@ test "new labels skip all that are taken" {
     == ["pad3:", "pad5:"]
 }
 
-test "an old delay line is dropped wherever it is, and a comment with its words is kept" {
-  own = "  {heading} 9 cycles on rev A"
-  lines = "; Board rev B | {heading} 4 cycles | .start |  nop |  in r0, 1 | {heading} 1 cycle"
-  kept = "; Board rev B | .start |  nop |  in r0, 1 | {own} | .end |  ret"
-  expect balanced("{lines} | {own} | .end |  ret").code.text
-    == source("{heading} 5 cycles | {kept}")
+test "the user's lines are kept in order" (seed: u64, size: BlockSize) {
+  plain = samples.firmware(seed, size)
+  for text in [plain, samples.restyled(plain, seed)] {
+    code = balance(assembly.parse(text)).code.text
+    expect not code.has('\r')
+    kept = code.lines()[1..]
+      .filter(line => not line.starts_with("pad") and not line.ends_with("; padding"))
+    expect kept.map(line => without_target(line)) == text.lines().map(line => without_target(line))
+    for index, line in text.lines() { expect kept[index] == line or kept[index].contains("pad") }
+  }
 }
 
-test "a wait that's too short for a jump lengthens the delay" {
-  result = balanced(".start | jz a | tst r0 | .end | a: ret")
-  expect result.before.slowest == 4 and result.delay == 6
+// Padding takes few bytes
+
+test "the added bytes are those that were reported" (seed: u64, size: BlockSize) {
+  listing = assembly.parse(samples.firmware(seed, size))
+  result = balance(listing)
+  padded = assembly.parse(result.code.text).program
+  expect padded.bytes() == listing.program.bytes() + result.added_bytes
 }
 
 test "a long wait becomes a loop if a register is spare" {
@@ -108,16 +270,21 @@ test "a choice costs the same however many others follow it" {
     == 200 * balanced(".start | {choice} | .end | ret").added_bytes
 }
 
+test "even the longest wait is split, if that's where registers are spare" {
+  uses = List.filled_by(6, n => "out 0, r{n}") + List.filled_by(6, n => "mov r{n}, 0")
+  quick = "{uses.join(" | ")} | jmp done"
+  slow = lasting(99_000_000_000_000)
+    .replace(".start", ".start | jz one | jc two")
+    .replace("| ret", "| done: ret")
+  expect balanced("{slow} | one: {quick} | two: {quick}").added_bytes <= 2 * 40
+}
+
+// The limits on bytes and cycles
+
 test "padding that can't fit is refused" {
   expect balanced(
     ".start | jz a | mov r1, 0 | mov r2, 0 | b: djnz r1, b | djnz r2, b | .end | a: ret"
   ) fails Refusal { reason: :no_room, at: 5 }
-}
-
-// Makes a program of `bytes` in all, from a region of `region_bytes` and code after its end mark.
-fn filled(region: Str, region_bytes: Int, bytes: Int) -> Text {
-  left = bytes - region_bytes - 1
-  "{region} | .end | a: {"mul r0, r0 | ".repeat(left / 2)}{"nop | ".repeat(left % 2)}ret"
 }
 
 test "padding may fill the 64 KiB to the last byte, and no further" {
@@ -128,164 +295,17 @@ test "padding may fill the 64 KiB to the last byte, and no further" {
   expect balanced(filled(region, bytes, 65_537 - padding)) fails Refusal { reason: :no_room, .. }
 }
 
-// Returns a region with one route, which takes that many cycles.
-fn lasting(cycles: Int) -> Text {
-  var lines = ".start"
-  for at, instruction in delay.generate(cycles, places.empty().complement()) {
-    label = if instruction is :jump(_, head) { "l{head}" } else { "" }
-    lines.add(" | l{at}: {assembly.format(instruction, label)}")
-  }
-
-  "{lines} | .end | ret"
-}
-
 test "a route may take 10^14 cycles, and no more" {
   expect balanced(lasting(100_000_000_000_000)).delay == 100_000_000_000_000
   expect balanced(lasting(100_000_000_000_001)) fails Refusal { reason: :too_slow, .. }
 }
 
-test "even the longest wait is split, if that's where registers are spare" {
-  uses = List.filled_by(6, n => "out 0, r{n}") + List.filled_by(6, n => "mov r{n}, 0")
-  quick = "{uses.join(" | ")} | jmp done"
-  slow = lasting(99_000_000_000_000)
-    .replace(".start", ".start | jz one | jc two")
-    .replace("| ret", "| done: ret")
-  expect balanced("{slow} | one: {quick} | two: {quick}").added_bytes <= 2 * 40
-}
-
-test "the first line gives the delay, however long, in place of an old one" {
-  (cycles, figure) = each(
-    (1, "1 cycle"),
-    (999, "999 cycles"),
-    (1001, "1,001 cycles"),
-    (4_294_967_297, "4,294,967,297 cycles"),
-    (100_000_000_000_000, "100,000,000,000,000 cycles"),
-  )
-  old_line = each("", "{heading} 7 cycles | ")
-  expect balanced("{old_line}{lasting(cycles)}").code.text
-    == source("{heading} {figure} | {lasting(cycles)}")
-}
-
-test "every route takes the reported delay" (seed: u64, size: BlockSize) {
-  result = balance(assembly.parse(samples.firmware(seed, size)))
-  expect model.route_lengths(assembly.parse(result.code.text).program).keys() == [result.delay]
-}
-
-test "the spread before is that of the real routes" (seed: u64, size: BlockSize) {
-  listing = assembly.parse(samples.firmware(seed, size))
-  lengths = model.route_lengths(listing.program).keys()
-  before = balance(listing).before
-  expect lengths.min() == before.quickest and lengths.max() == before.slowest
-}
-
-// Runs the text before and after balancing, on an emulator that shares no code with the pass.
-fn check_runs(text: Str) {
-  result = balance(assembly.parse(text))
-  emulator.check_alike(text, result.code.text, result.delay)
-}
-
-test "balanced firmware does what it did before" (seed: u64, size: BlockSize) {
-  text = samples.firmware(seed, size)
-  check_runs(text)
-  check_runs(samples.restyled(text, seed))
-}
-
-test "padding spares a flag that's read later, when all else is free" {
-  use = each("jz b", "jnz b", "jc b", "jnc b", "adc r2, 0", "sbc r2, 0", "dec r2 | jc b")
-  choice = "djnz r0, a | jmp c | a: {"swap r3 | ".repeat(each(1..8))}c:"
-  before = ".scratch r1, z, c | in r0, 0 | and r0, 1 | in r4, 0 | sub r4, {each(0, 1)}"
-  check_runs(source("{before} | .start | {choice} | .end | {use} | out 0, r2 | b: ret"))
-}
-
-test "padding spares what only a false pulse, or the pulse after it, reads" {
-  use = "out 5, r1 | mov r1, 0 | jc c | out 6, r0 | c:"
-  (noise, wait, next) = each((use, "nop", "nop"), ("nop", use, "nop"), ("nop", "nop", use))
-  choice = "jz a | {"swap r3 | ".repeat(each(1..8))}a: in r0, 0 | tst r0 | jz b"
-  region = "in r0, 0 | {next} | in r1, 1 | shr r1 | {choice}"
-  check_runs(
-    source(".scratch r1, z, c | w: {wait} | .start | {region} | .end | ret | b: {noise} | jmp w")
-  )
-}
-
-test "the added bytes are those that were reported" (seed: u64, size: BlockSize) {
-  listing = assembly.parse(samples.firmware(seed, size))
-  result = balance(listing)
-  padded = assembly.parse(result.code.text).program
-  expect padded.bytes() == listing.program.bytes() + result.added_bytes
-}
+// Balancing again
 
 test "balancing again changes nothing" (seed: u64, size: BlockSize) {
   once = balance(assembly.parse(samples.firmware(seed, size)))
   twice = balance(assembly.parse(once.code.text))
   expect twice.code.text == once.code.text and twice.added_bytes == 0
-}
-
-test "old delay lines make no difference, and lines that are only like them stay" (
-  seed: u64,
-  size: BlockSize,
-) {
-  alike = [" {heading} 7 cycles", "\t{heading} 7", "nop {heading} 7", ";{heading} 7", "{heading}"]
-  var rng = random.new(seed), plain = "", stale = ""
-  for line in samples.firmware(seed, size).lines() + [""] {
-    while rng.chance(0.2) { stale.add("{heading} {rng.below(999)} cycles\n") }
-    if rng.chance(0.1) { stale.add("{heading} \r\n") }
-    var own = "{line}\n"
-    if line.ends_with(":") and rng.chance(0.3) { own.add("{alike[rng.below(alike.size)]}\n") }
-    plain.add(own)
-    stale.add(own)
-  }
-
-  code = balance(assembly.parse(stale)).code.text
-  expect code == balance(assembly.parse(plain)).code.text
-  expect code.lines()[1..].filter(line => line.contains(heading))
-    == plain.lines().filter(line => line.contains(heading))
-}
-
-// Returns a line without the label that it jumps to, if it's a jump.
-fn without_target(line: Str) -> Text {
-  statement = line.cut(';').0.trim_end()
-  words = statement.cut_last(':').1 else statement
-  is_jump = words.words().first() is some(name) and name.lower_ascii().has('j')
-  if not is_jump { return "{line}" }
-  label = words.words().list().last() else panic("it has a first word")
-  "{statement.trim_suffix(label)}{line[statement.size..]}"
-}
-
-test "the user's lines are kept in order" (seed: u64, size: BlockSize) {
-  plain = samples.firmware(seed, size)
-  for text in [plain, samples.restyled(plain, seed)] {
-    code = balance(assembly.parse(text)).code.text
-    expect not code.has('\r')
-    kept = code.lines()[1..]
-      .filter(line => not line.starts_with("pad") and not line.ends_with("; padding"))
-    expect kept.map(line => without_target(line)) == text.lines().map(line => without_target(line))
-    for index, line in text.lines() { expect kept[index] == line or kept[index].contains("pad") }
-  }
-}
-
-// `balance` panics if what it made fails the proved checks.
-test "any tangle of jumps is balanced or refused" {
-  var padded = 0
-  for seed in u64(0)..3000 {
-    result = balance(assembly.parse(samples.tangle(seed))) catch Refusal(_) { continue }
-    if result.added_bytes > 0 { padded += 1 }
-  }
-
-  expect padded > 200
-}
-
-test "the example gives the figures in README.md" {
-  result = balance(assembly.parse(samples.pulse()))
-  expect result.before == Spread { quickest: 12, slowest: 221 }
-  expect result.delay == 253 and result.added_bytes == 9
-  expect model.route_lengths(assembly.parse(result.code.text).program).keys() == [253]
-}
-
-fn check_same_again(once: Balanced) {
-  twice = balance(assembly.parse(once.code.text))
-  expect twice.code.text == once.code.text
-  expect twice.before == once.before and twice.added_bytes == once.added_bytes
-  expect twice.spare_cycles == once.spare_cycles
 }
 
 test "with .delay, balancing again gives the same text" (seed: u64, size: BlockSize, more: u16) {
@@ -343,23 +363,17 @@ test "an edited tangle is balanced or refused" {
   expect accepted > 200
 }
 
+// The figures in README.md
+
+test "the example gives the figures in README.md" {
+  result = balance(assembly.parse(samples.pulse()))
+  expect result.before == Spread { quickest: 12, slowest: 221 }
+  expect result.delay == 253 and result.added_bytes == 9
+  expect model.route_lengths(assembly.parse(result.code.text).program).keys() == [253]
+}
+
 test "the example gives the figures in README.md with .delay too" {
   text = samples.pulse()
   result = balance(assembly.parse("{text}.delay 1000"))
   expect result.added_bytes == 15 and result.spare_cycles == 747
-}
-
-test "a delay that's given as a time gets the same padding as in cycles, and keeps it" (
-  seed: u64,
-  size: BlockSize,
-  more: u16,
-) {
-  text = samples.firmware(seed, size)
-  in_cycles = held_above_usual(text, more)
-  time = "{in_cycles.delay * 125}ns at 8MHz"
-  expected =
-    in_cycles.code.text.replace("\n.delay {in_cycles.delay}\n", " ({time})\n.delay {time}\n")
-  as_time = balance(assembly.parse(".delay {time}\n{text}"))
-  expect as_time == Balanced { ..in_cycles, code: Rewritten { ..in_cycles.code, text: expected } }
-  check_same_again(as_time)
 }

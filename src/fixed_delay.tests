@@ -12,6 +12,61 @@ fn shortest_of(text: Str) -> Int {
   1
 }
 
+// Returns true if no route that jumps to a join needs a wait there of 1 or 2 cycles, and more than
+// a route that falls in.
+fn can_wait_at_joins(text: Str) -> Bool {
+  program = assembly.parse(text).program
+  found = region.find(program)
+  slowest = timeline.build(program, found, timeline.slowest)
+  found.incoming.all(edges => {
+    falling = edges.first_where(edge => not edge.is_taken) else return true
+    edges.all(edge => not slowest.wait(program, falling) < slowest.wait(program, edge) < 3)
+  })
+}
+
+// Returns the shortest delay, having checked the rules on it.
+fn checked_shortest(text: Str) -> Int {
+  usual = balance.balance(assembly.parse(text))
+  shortest = shortest_of(text)
+  expect usual.before.slowest <= shortest <= usual.delay
+  if can_wait_at_joins(text) { expect shortest == usual.before.slowest }
+  if shortest > 1 {
+    expect held(text, shortest - 1) fails TooShort {
+      asked: Delay { cycles: shortest - 1, line: 0, time: none },
+      shortest,
+    }
+  }
+
+  shortest
+}
+
+// Returns how long each pulse that doesn't reach the end mark keeps the firmware busy, in some
+// runs.
+fn false_pulses(text: Str) -> List<Int> {
+  routine = emulator.load(text)
+  List
+    .filled_by(8, seed => emulator.run(routine, u64(seed), max_steps: 200).false_pulses)
+    .flat_map(cycles => cycles)
+}
+
+// Leaves that many registers spare for a moment.
+fn spare_for_a_moment(count: Int) -> Text {
+  (List.filled_by(count, n => "out 0, r{n}") + List.filled_by(count, n => "mov r{n}, 0")).join(
+    " | "
+  )
+}
+
+// Returns the bytes of one delay that makes a route of these lines take `cycles`.
+fn by_hand(route: Str, cycles: Int, registers: Int) -> Int {
+  var prices = Prices.new()
+  wait = cycles - shortest_of(source(".start | {route} | .end | b: ret"))
+  prices.bytes(wait, Means { registers, has_zero: false, has_carry: false })
+}
+
+const long_delays = [(2000, 1), (1_000_003, 3), (100_000_000_000_000, 7)]
+
+// Every delay from the shortest up is met, if it fits
+
 test "routes that were already equal are lengthened" {
   expect code_of(".start | nop | .end | ret", 1) == ".start | nop | .end | ret"
   expect code_of(".start | nop | .end | ret", 2) == ".start | nop | nop | .end | ret"
@@ -24,6 +79,49 @@ test "meeting the delay wins over saving bytes" {
   expect balance.balance(assembly.parse(text)).delay > 19
   expect held(text, 19).spare_cycles == 0
 }
+
+test "firmware takes any delay from the shortest up, and does what it did" (
+  seed: u64,
+  size: BlockSize,
+  more: u8,
+) {
+  text = samples.firmware(seed, size)
+  shortest = checked_shortest(text)
+  for spare in [0, 1, 2, Int(more)] {
+    result = held(text, shortest + spare)
+    padded = assembly.parse(result.code.text).program
+    expect result.spare_cycles == spare
+    expect model.route_lengths(padded).keys() == [shortest + spare]
+    expect padded.bytes() == assembly.parse(text).program.bytes() + result.added_bytes
+    emulator.check_alike(text, result.code.text, shortest + spare)
+  }
+}
+
+// `balance` panics if what it made fails the proved checks.
+test "a tangle that can be balanced takes any delay from the shortest up" {
+  var accepted = 0
+  for seed in u64(0)..3000 {
+    text = samples.tangle(seed)
+    _ = balance.balance(assembly.parse(text)) catch _ { continue }
+    shortest = checked_shortest(text)
+    for spare in [0, 1, 2, 3, 1000] { expect held(text, shortest + spare).spare_cycles == spare }
+    accepted += 1
+  }
+
+  expect accepted > 400
+}
+
+test "a delay whose padding can't fit is refused" {
+  // Nothing is spare, so each 2 cycles take a byte.
+  text = source(".start | nop | .end | ret")
+  expect held(text, 1 + 2 * 65_532 + 2).added_bytes == 65_534
+  expect held(text, each(1 + 2 * 65_532 + 3, 100_000_000_000_000)) fails Refusal {
+    reason: :no_room,
+    ..,
+  }
+}
+
+// Untimed code that falls into padding
 
 test "untimed code runs padding that it falls into, if a wait is too short for a jump" {
   lines = "jc quick | .start | jmp stamp | quick: inc r1 | .end | stamp: ret"
@@ -57,64 +155,7 @@ test "the caller jumps over the padding in front of a loop at the first instruct
     == "jmp a | pad1: | nop | nop | a: djnz r1, a | {tail} | jz pad1 | jmp a"
 }
 
-// Returns true if no route that jumps to a join needs a wait there of 1 or 2 cycles, and more than
-// a route that falls in.
-fn can_wait_at_joins(text: Str) -> Bool {
-  program = assembly.parse(text).program
-  found = region.find(program)
-  slowest = timeline.build(program, found, timeline.slowest)
-  found.incoming.all(edges => {
-    falling = edges.first_where(edge => not edge.is_taken) else return true
-    edges.all(edge => not slowest.wait(program, falling) < slowest.wait(program, edge) < 3)
-  })
-}
-
-// Returns the shortest delay, having checked the rules on it.
-fn checked_shortest(text: Str) -> Int {
-  usual = balance.balance(assembly.parse(text))
-  shortest = shortest_of(text)
-  expect usual.before.slowest <= shortest <= usual.delay
-  if can_wait_at_joins(text) { expect shortest == usual.before.slowest }
-  if shortest > 1 {
-    expect held(text, shortest - 1) fails TooShort {
-      asked: Delay { cycles: shortest - 1, line: 0, time: none },
-      shortest,
-    }
-  }
-
-  shortest
-}
-
-test "firmware takes any delay from the shortest up, and does what it did" (
-  seed: u64,
-  size: BlockSize,
-  more: u8,
-) {
-  text = samples.firmware(seed, size)
-  shortest = checked_shortest(text)
-  for spare in [0, 1, 2, Int(more)] {
-    result = held(text, shortest + spare)
-    padded = assembly.parse(result.code.text).program
-    expect result.spare_cycles == spare
-    expect model.route_lengths(padded).keys() == [shortest + spare]
-    expect padded.bytes() == assembly.parse(text).program.bytes() + result.added_bytes
-    emulator.check_alike(text, result.code.text, shortest + spare)
-  }
-}
-
-// `balance` panics if what it made fails the proved checks.
-test "a tangle that can be balanced takes any delay from the shortest up" {
-  var accepted = 0
-  for seed in u64(0)..3000 {
-    text = samples.tangle(seed)
-    _ = balance.balance(assembly.parse(text)) catch _ { continue }
-    shortest = checked_shortest(text)
-    for spare in [0, 1, 2, 3, 1000] { expect held(text, shortest + spare).spare_cycles == spare }
-    accepted += 1
-  }
-
-  expect accepted > 400
-}
+// `.scratch` and the shortest delay
 
 test "adding .scratch to a file that has none never raises the shortest delay" {
   set_time_limit(120s)
@@ -149,14 +190,7 @@ test "a delay is met even if only the schedule without .scratch is within 10^14 
   expect held(text, 99_059_529_947_161).spare_cycles == 0
 }
 
-// Returns how long each pulse that doesn't reach the end mark keeps the firmware busy, in some
-// runs.
-fn false_pulses(text: Str) -> List<Int> {
-  routine = emulator.load(text)
-  List
-    .filled_by(8, seed => emulator.run(routine, u64(seed), max_steps: 200).false_pulses)
-    .flat_map(cycles => cycles)
-}
+// Routes that leave
 
 test "a route that leaves runs none of the cycles that .delay adds" {
   set_time_limit(120s)
@@ -218,36 +252,12 @@ test "padding that evens out the routes may come before a way out" {
     == ".start | jz a | nop | a: jc gone | nop | nop | .end | ret | gone: ret"
 }
 
-test "a delay whose padding can't fit is refused" {
-  // Nothing is spare, so each 2 cycles take a byte.
-  text = source(".start | nop | .end | ret")
-  expect held(text, 1 + 2 * 65_532 + 2).added_bytes == 65_534
-  expect held(text, each(1 + 2 * 65_532 + 3, 100_000_000_000_000)) fails Refusal {
-    reason: :no_room,
-    ..,
-  }
-}
+// Where a long wait goes
 
 test "a long wait goes where a register is spare" {
   expect code_of(".start | nop | mov r1, 7 | in r0, 1 | .end | ret", 776)
     == ".start | nop | mov r1, 0 | pad1: | djnz r1, pad1 | mov r1, 7 | in r0, 1 | .end | ret"
 }
-
-// Leaves that many registers spare for a moment.
-fn spare_for_a_moment(count: Int) -> Text {
-  (List.filled_by(count, n => "out 0, r{n}") + List.filled_by(count, n => "mov r{n}, 0")).join(
-    " | "
-  )
-}
-
-// Returns the bytes of one delay that makes a route of these lines take `cycles`.
-fn by_hand(route: Str, cycles: Int, registers: Int) -> Int {
-  var prices = Prices.new()
-  wait = cycles - shortest_of(source(".start | {route} | .end | b: ret"))
-  prices.bytes(wait, Means { registers, has_zero: false, has_carry: false })
-}
-
-const long_delays = [(2000, 1), (1_000_003, 3), (100_000_000_000_000, 7)]
 
 test "a long wait costs no more than one delay, however far off the spare registers are" {
   (cycles, registers) = each(long_delays)
