@@ -363,16 +363,16 @@ test "an edited tangle is balanced or refused" {
   expect accepted > 200
 }
 
-// The figures in README.md
+// The longer example
 
-test "the example gives the figures in README.md" {
+test "examples/pulse.s is balanced at 253 cycles with 9 bytes" {
   result = balance(assembly.parse(samples.pulse()))
   expect result.before == Spread { quickest: 12, slowest: 221 }
   expect result.delay == 253 and result.added_bytes == 9
   expect model.route_lengths(assembly.parse(result.code.text).program).keys() == [253]
 }
 
-test "the example gives the figures in README.md with .delay too" {
+test "examples/pulse.s is held at 1,000 cycles with 15 bytes" {
   text = samples.pulse()
   result = balance(assembly.parse("{text}.delay 1000"))
   expect result.added_bytes == 15 and result.spare_cycles == 747

@@ -2,7 +2,7 @@
 // loops, blocks out of line, and routes that give up or go back to wait.
 import random { Rng }
 
-// The text of the example that README.md gives figures for.
+// The text of the longer example.
 pub fn pulse() -> Str { pulse_bytes.utf8() else panic("the example is text") }
 
 const pulse_bytes: [u8] = embed "../examples/pulse.s"
