@@ -16,13 +16,7 @@ type Anchor { position: Size, cycles: Int }
 
 pub fn Pieces.new(nodes: [Node], sites: [Site]) -> Pieces {
   (kept, anchors) = thin(nodes, sites)
-  var parts = List<List<Node>>(), first = 0
-  for last in bottlenecks(kept) {
-    parts.push(piece(kept, first, last))
-    first = last
-  }
-
-  Pieces { parts, anchors }
+  Pieces { parts: cut(kept), anchors }
 }
 
 // Takes the section's times, and returns each part's, beginning with 0. A wait in front of a
@@ -102,14 +96,20 @@ fn bottlenecks(nodes: [Node]) -> List<Size> {
   found.reversed()
 }
 
-fn piece(nodes: [Node], first: Size, last: Size) -> List<Node> {
-  var part: List<Node> = [Node { at: nodes[first].at, links: [] }]
-  for node in nodes[first + 1..last + 1] {
-    part.push(Node {
-      ..node,
-      links: node.links.map(link => Link { ..link, from: link.from - first }),
-    })
+// Ends a part at each bottleneck. The nodes move into their parts, so that no link is copied.
+fn cut(take nodes: List<Node>) -> List<List<Node>> {
+  ends = bottlenecks(nodes)
+  var parts = List<List<Node>>(), part = List<Node>(), first = 0
+  for position, node in take nodes {
+    var moved = node
+    for edit link in moved.links { link.from -= first }
+    at = moved.at
+    part.push(moved)
+    if ends.get(parts.size) == position {
+      parts.push(replace(edit part, [Node { at, links: [] }]))
+      first = position
+    }
   }
 
-  part
+  parts
 }
