@@ -112,13 +112,19 @@ fn Search.new(
   for position, node in nodes {
     ready = node.links.map(link => search.times[link.from] + link.cycles).max() else 0
     search.times.push(max(ready, start[position]))
-
-    // Every wait is long enough for a jump after three of these.
-    while search.price(position, edit prices) is none { search.times[position] += 1 }
-    search.bytes.push(search.price(position, edit prices) else panic("the loop has just ended"))
+    search.bytes.push(search.settle(position, edit prices))
   }
 
   search
+}
+
+// Puts a node off until its waits can be laid out, and returns their bytes. Every wait is long
+// enough for a jump after three cycles.
+fn Search.settle(edit self, position: Size, edit prices: Prices) -> Int {
+  loop {
+    if @price(position, edit prices) is some(bytes) { return bytes }
+    @times[position] += 1
+  }
 }
 
 // Returns the bytes of padding in front of a node, or none if its waits can't be laid out.
