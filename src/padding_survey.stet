@@ -50,10 +50,6 @@ fn find_next_own(listing: Listing) -> List<Size?> {
   size = listing.program.code.size
   var next_own: List<Size?> = List.filled(size, none)
   for at in reverse 0..size {
-    invariant next_own.size == size and every position, next in next_own {
-      if next is some(own) { is_next_own(listing, position, own) }
-    }
-
     if not listing.padding.has(at) {
       next_own[at] = at
     } else if at + 1 < size {

@@ -63,6 +63,8 @@ proof fn step_descends(
   instruction = program.code[now.at]
   is_taken = instruction.is_taken(now.values)
   prove descends(program, levels, now.at, is_taken)
+
+  // What the check saw of each digit is true of its value in this run.
   prove every depth in 0..levels.size {
     (if stays(instruction, levels[depth][now.at], levels[depth][next.at]) {
       digit_at(levels, depth, next) == digit_at(levels, depth, now)
