@@ -26,7 +26,7 @@
 10. A route that leaves never runs the cycles that `.delay` adds. Only padding that evens out the
     routes comes before a way out. If `.delay` asks for just what the code takes without it, it adds
     nothing and gets the same padding. At any other figure, all that's above M counts as added, and
-    goes where a route can no longer leave, even on a later lap of a loop whose count is 1. That
+    goes where a route can no longer leave, even on a later lap, whatever the loop's count. That
     wins over saving bytes, and if it doesn't fit there, the code is refused.
 
 ## Other rules that a user would notice
